@@ -1,0 +1,8 @@
+// Short ways to write test data.
+import ./spectrum { Frequency, Level, Point, Segment }
+
+pub fn point(frequency: Frequency, level: Level) -> Point { Point { frequency, level } }
+
+pub fn flat(from: Frequency, to: Frequency, level: Level) -> Segment {
+  Segment { from: point(from, level), to: point(to, level) }
+}
