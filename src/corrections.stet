@@ -1,0 +1,31 @@
+// An antenna's factors or a cable's losses, which are added to a reading.
+import ./spectrum { Frequency, Level, Point, Scale, Segment }
+
+pub data Correction { scale: Scale, rows: List<Point> }
+  where rows.size >= 2, every i in 1..rows.size { rows[i - 1].frequency < rows[i].frequency }
+
+pub fn Correction.lowest(self) -> Frequency { @rows[0].frequency }
+pub fn Correction.highest(self) -> Frequency { @rows[@rows.size - 1].frequency }
+
+pub fn Correction.covers(self, frequency: Frequency) -> Bool {
+  claim result == (@rows[0].frequency <= frequency <= @rows[@rows.size - 1].frequency)
+
+  @lowest() <= frequency <= @highest()
+}
+
+// Returns none beyond the table, since nothing was calibrated there.
+pub fn Correction.at(self, frequency: Frequency) -> Level? {
+  claim (result is not none) == @covers(frequency)
+
+  // The level comes from the rows on either side, on the table's own scale.
+  claim if result is some(level) {
+    any i in 1..@rows.size {
+      @rows[i - 1].frequency <= frequency <= @rows[i].frequency
+        and level == Segment { from: @rows[i - 1], to: @rows[i] }.level_at(frequency, @scale)
+    }
+  }
+
+  if not @covers(frequency) { return none }
+  above = max(@rows.partition_point(row => row.frequency < frequency), 1)
+  Segment { from: @rows[above - 1], to: @rows[above] }.level_at(frequency, @scale)
+}
