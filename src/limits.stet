@@ -1,0 +1,38 @@
+// The level that a device's noise mustn't exceed, at each frequency.
+import ./spectrum { Frequency, Level, Scale, Segment }
+
+// The segments can be in any order, and may touch, overlap or leave gaps.
+pub data LimitLine { scale: Scale, segments: List<Segment> }
+
+// Returns none where no limit applies.
+pub fn LimitLine.at(self, frequency: Frequency) -> Level? {
+  // Where segments share a frequency, the stricter limit applies.
+  claim every segment in @segments {
+    if segment.from.frequency <= frequency <= segment.to.frequency {
+      result is some(limit) and limit <= segment.level_at(frequency, @scale)
+    }
+  }
+
+  // No limit is made up.
+  claim if result is some(limit) {
+    any segment in @segments {
+      segment.from.frequency <= frequency <= segment.to.frequency
+        and limit == segment.level_at(frequency, @scale)
+    }
+  }
+
+  // A step never allows more than the level that's written on either side of it.
+  claim every segment in @segments {
+    (frequency != segment.from.frequency or result is some(start) and start <= segment.from.level)
+      and (frequency != segment.to.frequency or result is some(end) and end <= segment.to.level)
+  }
+
+  var strictest: Level? = none
+  for segment in @segments {
+    if not segment.covers(frequency) { continue }
+    level = segment.level_at(frequency, @scale)
+    strictest = min(strictest else level, level)
+  }
+
+  strictest
+}
