@@ -1,0 +1,35 @@
+import ./helpers { flat, point }
+
+// The corrections add 11 dB, and both tables cover 30 to 900 MHz.
+fn lab() -> Setup {
+  Setup {
+    antenna: Correction { scale: :log, rows: [point(30, 9.9), point(2000, 9.9)] },
+    cable: Correction { scale: :linear, rows: [point(1, 1.1), point(900, 1.1)] },
+    limit: LimitLine { scale: :log, segments: [flat(40, 230, 30), flat(230, 1000, 37)] },
+  }
+}
+
+test "a margin is the limit less the corrected reading" {
+  expect lab().judge(point(100, 15.5))
+    == Judged { frequency: 100, level: 26.5, limit: 30, margin: 3.5 }
+}
+
+test "a level on the limit passes, and one just over it fails" {
+  expect lab().assess([point(100, 0), point(230, 19)]).verdict == :passed
+  expect lab().assess([point(100, 0), point(230, 19.001)]).verdict == :failed
+}
+
+test "a quiet scan beyond either table is incomplete, whether or not a limit applies there" {
+  beyond = each(point(29.999, -50), point(900.001, -50), point(2500, -50))
+  expect lab().assess([point(100, 0), beyond]).verdict == :incomplete
+}
+
+test "a scan that's over the limit fails even if it's also beyond a table" {
+  expect lab().assess([point(100, 20), point(950, 0)]).verdict == :failed
+}
+
+test "a point with no limit isn't judged, and a scan needs one that is" {
+  expect lab().assess([point(35, 90), point(100, 0)]).verdict == :passed
+  expect lab().assess([point(35, 0)]).verdict == :incomplete
+  expect lab().assess([]).verdict == :incomplete
+}
