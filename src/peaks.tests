@@ -1,0 +1,63 @@
+import ./spectrum { Decibels, Megahertz }
+
+// Makes a scan with a point at 1 MHz, 2 MHz and so on.
+fn scan_with(margins: [Int?]) -> List<Judged?> {
+  List.filled_by(margins.size, i => margins[i].map(margin => Judged {
+    frequency: Megahertz(i + 1),
+    level: Decibels(40 - margin),
+    limit: 40,
+    margin: Decibels(margin),
+  }))
+}
+
+fn listed(margins: [Int?], spacing: Frequency = 1, count: PeakCount = 6) -> List<Int> {
+  worst_peaks(scan_with(margins), spacing, count).map(peak => peak.frequency.to_int(:down))
+}
+
+test "peaks are listed worst first, and a tie goes to the lower frequency" {
+  expect listed([3, 9, -1, 9, 3, 9, 2]) == [3, 7, 1, 5]
+  expect listed([3, 9, -1, 9, 3, 9, 2], count: 2) == [3, 7]
+}
+
+test "a broad emission is one peak, even with a flat top or a ledge" {
+  expect listed([9, 5, 5, 1, 1, 1, 4, 4, 9]) == [4]
+  expect listed([2, 2, 2]) == [1]
+}
+
+test "peaks may be exactly the spacing apart, and no closer" {
+  expect listed([1, 9, 0, 9, 2], spacing: 2) == [3, 1, 5]
+  expect listed([1, 9, 0, 9, 2], spacing: 2.000_000_001) == [3]
+}
+
+test "a peak that isn't listed doesn't crowd out another" {
+  expect listed([0, 9, 1, 9, 2], spacing: 3) == [1, 5]
+}
+
+test "a point beside a gap in the limit can be a peak" {
+  expect listed([5, 4, none, 3, 2]) == [5, 2]
+  expect listed([none, none]).is_empty() and listed([]).is_empty()
+}
+
+type FewMargins = Int where -2 <= it <= 2
+type Few = Int where 1 <= it <= 6
+
+// Looks outward from a point, past any that equal it, for a better margin or none.
+fn is_peak(margins: [Int?], at: Int) -> Bool {
+  margin = margins[at] else return false
+  left = margins.get(at - 1) else none
+  right = margins[at..].first_where(other => other != margin) else none
+  (left else 99) > margin and (right else 99) > margin
+}
+
+test "the list matches a slow model" (drawn: List<FewMargins?>, spacing: Few, count: Few) {
+  margins: List<Int?> = drawn.map(margin => margin.map(n => Int(n)))
+  var left = List.filled_by(margins.size, i => i).filter(i => is_peak(margins, i))
+  var expected = List<Int>()
+  while expected.size < count {
+    worst = left.min_by(i => (margins[i] else 99, i)) else break
+    expected.push(worst + 1)
+    left = left.filter(i => (i - worst).abs() >= spacing)
+  }
+
+  expect listed(margins, Megahertz(spacing), count) == expected
+}
