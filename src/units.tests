@@ -1,0 +1,24 @@
+test "a frequency is the same in every unit" {
+  text = each("230100000Hz", "2.301E+08Hz", "230100kHz", "230.1 MHz", "0.2301GHz")
+  expect read_with_unit(text) == 230.1
+}
+
+test "extra places are rounded" {
+  expect read_frequency("229.99999999999997", :megahertz) == 230
+  expect read_frequency("30969030.969030969", :hertz) == 30.969_030_969
+  expect read_level("-12.3456") == -12.346 and read_level("12.3454") == 12.345
+}
+
+test "what isn't a frequency or a level is refused" {
+  expect read_with_unit(each("5", "MHz", "0Hz", "-1Hz", "1mHz", "3000.1GHz", "1e300Hz", "nanHz"))
+    is none
+  expect read_level(each("", "nan", "inf", "1000.001", "-1000.001", "9.91e37", "3 dB")) is none
+}
+
+test "what's written reads back" (frequency: Frequency, level: Level) {
+  expect read_frequency(in_megahertz(frequency), :megahertz) == frequency
+  expect read_level(signed(level)) == level
+}
+
+expect in_megahertz(230) == "230" and in_megahertz(0.15) == "0.15"
+expect [signed(1.5), signed(0), signed(-0.001)] == ["+1.500", "0.000", "-0.001"]
