@@ -1,0 +1,131 @@
+// Reads the CSV files that hold scans, correction tables and limit lines.
+import csv
+import ./corrections { Correction }
+import ./limits { LimitLine }
+import ./spectrum { Frequency, Level, Point, Scale, Segment }
+import ./units { Unit }
+
+pub data BadInput { line: Int, problem: Text }
+
+// Returns the readings in order of frequency.
+pub fn read_scan(text: Str) -> List<Point> {
+  claim if succeeds {
+    result.size > 0 and every i in 1..result.size { result[i - 1].frequency <= result[i].frequency }
+  }
+
+  var sheet = Sheet.new(text), readings = List<Point>()
+  unit = sheet.read_header("UNIT,dBuV")
+  while sheet.next_row() is some(row) { readings.push(row.point(unit)) }
+  if readings.is_empty() { fail sheet.error("a scan needs at least one reading") }
+  readings.sort_by(reading => reading.frequency)
+  readings
+}
+
+pub fn read_correction(text: Str) -> Correction {
+  var sheet = Sheet.new(text), rows = List<Point>()
+  scale = sheet.read_scale()
+  unit = sheet.read_header("UNIT,dB")
+  while sheet.next_row() is some(row) {
+    point = row.point(unit)
+    if rows.last() is some(last) and point.frequency <= last.frequency {
+      fail row.error("the frequency must be above the previous row's")
+    }
+
+    rows.push(point)
+  }
+
+  if rows.size < 2 {
+    fail sheet.error("a correction table needs at least two rows")
+  }
+
+  Correction { scale, rows }
+}
+
+pub fn read_limit(text: Str) -> LimitLine {
+  var sheet = Sheet.new(text), segments = List<Segment>()
+  scale = sheet.read_scale()
+  unit = sheet.read_header("from_UNIT,to_UNIT,from_dB,to_dB")
+  while sheet.next_row() is some(row) { segments.push(row.segment(unit)) }
+  if segments.is_empty() { fail sheet.error("a limit line needs at least one segment") }
+  LimitLine { scale, segments }
+}
+
+// A file that's being read. `line` is the number of the last line that was read.
+type Sheet { lines: List<Str>, reader: csv.LineReader, line: Size = 0 }
+
+fn Sheet.new(text: Str) -> Sheet {
+  Sheet {
+    lines: text.trim_prefix("\u{feff}").lines(),
+    reader: csv.line_reader_with(csv.Options { comment: '#' }),
+  }
+}
+
+fn Sheet.error(self, problem: Str) -> BadInput { BadInput { line: max(@line, 1), problem } }
+
+fn Sheet.next_row(edit self) -> Row? {
+  while @line < @lines.size {
+    outcome = @reader.add_line(@lines[@line])
+    @line += 1
+    if outcome is :invalid(kind) { fail @error("{kind.message()}") }
+    if @reader.is_mid_row() { fail @error("a quote isn't closed") }
+    if outcome is :need_input { continue }
+
+    // A spreadsheet pads short rows with empty cells.
+    var cells: List<Text> = @reader.row.map(cell => Text(cell.trim()))
+    while cells.last() is some(last) and last.is_empty() { _ = cells.pop() }
+    if not cells.is_empty() { return Row { line: @line, cells } }
+  }
+
+  none
+}
+
+// There's no default, since a guess at the scale is what made the older module wrong.
+fn Sheet.read_scale(edit self) -> Scale {
+  if @next_row() is some(row)
+      and row.cells is ["scale", name]
+      and Scale.from_name(name) is some(scale) {
+    return scale
+  }
+
+  fail @error("expected scale,log or scale,linear")
+}
+
+// Returns the unit that the header has in place of the pattern's UNIT.
+fn Sheet.read_header(edit self, pattern: Str) -> Unit {
+  if @next_row() is some(row) {
+    for unit in Unit.all {
+      if row.cells.join(",") == pattern.replace("UNIT", unit.symbol) { return unit }
+    }
+  }
+
+  fail @error("expected the header {pattern.replace("UNIT", "MHz")}, or the same in Hz, kHz or GHz")
+}
+
+type Row { line: Int, cells: List<Text> }
+
+fn Row.error(self, problem: Str) -> BadInput { BadInput { line: @line, problem } }
+
+fn Row.point(self, unit: Unit) -> Point {
+  [frequency, level] = @cells else fail @error("expected a frequency and a level")
+  Point { frequency: @frequency(frequency, unit), level: @level(level) }
+}
+
+fn Row.segment(self, unit: Unit) -> Segment {
+  [low, high, first, last] = @cells else fail @error("expected two frequencies and two levels")
+  from = Point { frequency: @frequency(low, unit), level: @level(first) }
+  to = Point { frequency: @frequency(high, unit), level: @level(last) }
+  if to.frequency <= from.frequency {
+    fail @error("a segment must end above its starting frequency")
+  }
+
+  Segment { from, to }
+}
+
+fn Row.frequency(self, cell: Str, unit: Unit) -> Frequency {
+  units.read_frequency(cell, unit)
+    else fail @error("\"{cell}\" isn't a frequency from 0.001 Hz to 3000 GHz")
+}
+
+fn Row.level(self, cell: Str) -> Level {
+  units.read_level(cell) else fail @error("\"{cell}\" isn't a level from -1000 to 1000 dB")
+}

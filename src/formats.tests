@@ -1,0 +1,71 @@
+import ./helpers { flat, point }
+
+test "a scan is sorted, and keeps both readings at a repeated frequency" {
+  expect read_scan("kHz,dBuV\n500,3\n150,1.5\n500,-2\n")
+    == [point(0.15, 1.5), point(0.5, 3), point(0.5, -2)]
+}
+
+test "tables keep their declared scale" {
+  scale = each(Scale.all)
+  expect read_correction("scale,{scale.name}\nGHz,dB\n1,24\n2,27.5\n")
+    == Correction { scale, rows: [point(1000, 24), point(2000, 27.5)] }
+  expect read_limit(
+    "scale,{scale.name}\nfrom_MHz,to_MHz,from_dB,to_dB\n0.15,0.5,66,56\n0.5,5,56,56"
+  )
+    == LimitLine {
+      scale,
+      segments: [Segment { from: point(0.15, 66), to: point(0.5, 56) }, flat(0.5, 5, 56)],
+    }
+}
+
+test "comments and a spreadsheet's habits are accepted" {
+  text = "\u{feff}# A 3\" loop\r\nscale,log,,\r\n,,,\r\n\r\nfrom_MHz,to_MHz,from_dB,to_dB\r\n\"1\", 2 ,3,3\r\n"
+  expect read_limit(text) == LimitLine { scale: :log, segments: [flat(1, 2, 3)] }
+}
+
+test "a table has to declare its scale" {
+  expect read_correction(
+    each("", "MHz,dB\n1,0\n2,0", "scale,cubic\nMHz,dB\n1,0\n2,0")
+  ) fails BadInput { line: 1, problem: "expected scale,log or scale,linear" }
+}
+
+test "a scan in another unit, or with no header, is refused" {
+  expect read_scan(each("MHz,dBm\n30,-60", "mHz,dBuV\n30,1", "30,1\n40,1")) fails BadInput {
+    line: 1,
+    ..,
+  }
+}
+
+test "a bad reading is refused with its line, and never skipped" {
+  row = each("40", "40,", ",1", "40,1,5", "40,nan", "0,1", "x,1", "40,\"1", "40,1\"", "40,1\r50,1")
+  expect read_scan("# note\nMHz,dBuV\n30,1\n{row}\n50,1") fails BadInput { line: 4, .. }
+}
+
+test "a table's frequencies have to rise" {
+  end = each("30", "29")
+  expect read_correction("scale,log\nMHz,dB\n30,1\n{end},2") fails BadInput { line: 4, .. }
+  expect read_limit("scale,log\nfrom_MHz,to_MHz,from_dB,to_dB\n30,{end},1,1") fails BadInput {
+    line: 3,
+    ..,
+  }
+}
+
+test "a file with too few rows is refused" {
+  expect read_scan("MHz,dBuV\n") fails BadInput { line: 1, .. }
+  expect read_correction("scale,log\nMHz,dB\n30,1\n") fails BadInput { line: 3, .. }
+  expect read_limit("scale,log\nfrom_MHz,to_MHz,from_dB,to_dB\n") fails BadInput { line: 2, .. }
+}
+
+fn damaged(text: Str, position: u16, replacement: Str) -> Text {
+  at = Int(position) % text.size
+  "{text[..at]}{replacement}{text[at + 1..]}"
+}
+
+test "damaged files are read or refused, with no panic" (position: u16, replacement: Text) {
+  scan = damaged("Hz,dBuV\n3e7,1.5\n4e7,-2\n", position, replacement)
+  _ = read_scan(scan) catch e { expect e.line >= 1 }
+  correction = damaged("scale,log\nMHz,dB\n30,1\n40,2\n", position, replacement)
+  _ = read_correction(correction) catch e { expect e.line >= 1 }
+  limit = damaged("scale,log\nfrom_MHz,to_MHz,from_dB,to_dB\n1,2,3,4\n", position, replacement)
+  _ = read_limit(limit) catch e { expect e.line >= 1 }
+}
