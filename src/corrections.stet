@@ -26,6 +26,13 @@ pub fn Correction.at(self, frequency: Frequency) -> Level? {
   }
 
   if not @covers(frequency) { return none }
+  @interpolate(frequency, @scale)
+}
+
+// Reads the table as if it had declared `scale`.
+pub fn Correction.interpolate(self, frequency: Frequency, scale: Scale) -> Level {
+  require @covers(frequency)
+
   above = max(@rows.partition_point(row => row.frequency < frequency), 1)
-  Segment { from: @rows[above - 1], to: @rows[above] }.level_at(frequency, @scale)
+  Segment { from: @rows[above - 1], to: @rows[above] }.level_at(frequency, scale)
 }

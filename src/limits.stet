@@ -36,3 +36,28 @@ pub fn LimitLine.at(self, frequency: Frequency) -> Level? {
 
   strictest
 }
+
+// Reads the line on `scale`, with the older module's rule for steps. This is only for explaining
+// changes.
+pub fn LimitLine.loosest_at(self, frequency: Frequency, scale: Scale) -> Level? {
+  claim every segment in @segments {
+    if segment.covers(frequency) {
+      result is some(limit) and limit >= segment.level_at(frequency, scale)
+    }
+  }
+
+  claim if result is some(limit) {
+    any segment in @segments {
+      segment.covers(frequency) and limit == segment.level_at(frequency, scale)
+    }
+  }
+
+  var loosest: Level? = none
+  for segment in @segments {
+    if not segment.covers(frequency) { continue }
+    level = segment.level_at(frequency, scale)
+    loosest = max(loosest else level, level)
+  }
+
+  loosest
+}
