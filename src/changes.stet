@@ -3,6 +3,7 @@ import ./assessment { Assessment, Setup }
 import ./corrections { Correction }
 import ./legacy { Legacy }
 import ./spectrum { Decibels, Frequency, Margin, Point }
+import ./units
 
 // How much each cause added to a margin.
 pub data Shares { antenna: Decibels, cable: Decibels, slope: Decibels, boundary: Decibels }
@@ -17,6 +18,14 @@ pub data Comparison { had_passed: Bool, assessed: Assessment, changes: List<Chan
 
 // The older module's answer differs in a way that none of the known causes accounts for.
 pub type Unexplained = margin(Frequency) | verdict
+
+pub fn Unexplained.message(self) -> Text {
+  match self {
+    :margin(frequency) =>
+      "the older module's margin at {units.in_megahertz(frequency)} MHz can't be explained"
+    :verdict => "the older module's verdict can't be explained"
+  }
+}
 
 pub fn Comparison.is_lost_pass(self) -> Bool { @had_passed and @assessed.verdict != :passed }
 

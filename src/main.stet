@@ -4,14 +4,17 @@ import io
 import printf
 import system
 import ./assessment { Setup }
+import ./changes
 import ./formats { BadInput }
+import ./legacy { Legacy }
 import ./peaks { PeakCount }
 import ./reports
 import ./units
 
 // Checks radio noise scans against an emission limit.
 type Command =
-  | check(scans: Scans, CheckOptions)  // give each scan's verdict and worst peaks
+  | check(scans: Scans, CheckOptions)      // give each scan's verdict and worst peaks
+  | compare(scans: Scans, CompareOptions)  // show what changed from the older module, and why
 
 type Scans = List<cli.File> where it.size > 0
 
@@ -23,7 +26,15 @@ data CheckOptions {
   peaks: PeakCount = 6,  // the most peaks to list
 }
 
+data CompareOptions {
+  limit: cli.File,    // the limit line
+  antenna: cli.File,  // the antenna factors
+  cable: cli.File,    // the cable losses
+  summary: Bool,      // list only the past passes that no longer hold
+}
+
 Command is cli.Cli
+CompareOptions is cli.Cli
 CheckOptions is cli.Cli { spacing as "--spacing FREQUENCY" }
 
 // What a command prints, and whether all that it looked at is in order.
@@ -56,6 +67,9 @@ fn load_setup(antenna: cli.File, cable: cli.File, limit: cli.File) -> Setup {
 }
 
 fn check_scans(scans: [cli.File], options: CheckOptions) -> Outcome {
+  // Today's verdicts owe nothing to the older module.
+  claim never uses Legacy
+
   spacing = units.read_with_unit(options.spacing) else fail Failure {
     exit_code: bad_input,
     message: "--spacing must be a frequency above zero with its unit, such as 120kHz",
@@ -75,9 +89,35 @@ fn check_scans(scans: [cli.File], options: CheckOptions) -> Outcome {
   Outcome { report: sections.join("\n"), is_clear }
 }
 
+fn compare_scans(scans: [cli.File], options: CompareOptions) -> Outcome {
+  setup = load_setup(options.antenna, options.cable, options.limit)
+
+  var sections = List<Text>(), lost = List<Text>(), past_passes = 0
+  for scan in scans {
+    name = name_of(scan)
+    readings = load(scan, formats.read_scan)
+    comparison = changes.compare(setup, readings) catch e {
+      fail Failure { exit_code: no_result, message: "{name}: {e.message()}" }
+    }
+
+    if not options.summary {
+      sections.push(reports.compare_report(name, setup, readings, comparison))
+    }
+
+    if comparison.had_passed { past_passes += 1 }
+    if comparison.is_lost_pass() {
+      lost.push(reports.lost_pass_report(name, setup, readings, comparison))
+    }
+  }
+
+  sections.push(reports.lost_passes_summary(lost, past_passes))
+  Outcome { report: sections.join("\n"), is_clear: lost.is_empty() }
+}
+
 fn run(command: Command) -> u8 {
   outcome = match command {
     :check(scans, options) => check_scans(scans, options)
+    :compare(scans, options) => compare_scans(scans, options)
   }
 
   io.write_stdout(outcome.report) catch e {

@@ -71,6 +71,58 @@ test "one scan that doesn't pass is enough to exit with 1" with scenarios {
   })
 }
 
+test "a comparison lists each change, and then the passes that are lost" with scenarios {
+  with_lab(() => {
+    expect run_command("compare step wide {tables}") == CommandResult {
+      exit_code: 1,
+      stdout: """
+        step: was PASS, now FAIL
+          2 readings from 10 to 100 MHz
+          1 reading over the limit
+          1 margin changed
+          MHz      was     now  antenna  cable  slope  boundary
+          100  +14.182  -1.000   -8.182      -      -    -7.000
+
+        wide: was PASS, now INCOMPLETE
+          3 readings from 5 to 950 MHz
+          1 reading beyond the antenna table, which covers 10 to 1000 MHz
+          1 reading beyond the cable table, which covers 1 to 900 MHz
+          1 reading where no limit applies
+          1 margin changed
+          MHz      was   now  antenna   cable  slope  boundary
+          950  +17.010  none        -  beyond      -         -
+
+        Past passes that no longer hold: 2 of 2
+          step
+            100 MHz went from +14.182 to -1.000 dB: antenna table -8.182, boundary -7.000
+          wide
+            1 reading beyond the antenna table, which covers 10 to 1000 MHz
+            1 reading beyond the cable table, which covers 1 to 900 MHz
+
+        """,
+    }
+  })
+}
+
+test "a comparison exits with 0 if every past pass holds" with scenarios {
+  with_lab(() => {
+    write_file("loud", "MHz,dBuV\n10,90\n")
+    expect run_command("compare quiet loud {tables} --summary")
+      == CommandResult { stdout: "Past passes that no longer hold: 0 of 1\n" }
+    expect run_command("compare loud {tables}").stdout.starts_with("loud: was FAIL, now FAIL\n")
+  })
+}
+
+test "a change that can't be explained gives no report" with scenarios {
+  with_lab(() => {
+    Legacy.compare.answer_next(legacy.OldResult { passed: true, margins: [41, 14.182] })
+    expect run_command("compare step {tables}") == CommandResult {
+      exit_code: 3,
+      stderr: "margins: step: the older module's margin at 10 MHz can't be explained\n",
+    }
+  })
+}
+
 test "bad input gives no verdict at all" with scenarios {
   with_lab(() => {
     write_file("bad", "MHz,dBuV\n10,9\n20,high\n")

@@ -1,8 +1,9 @@
 // Writes the reports that the commands print.
 import unicode
-import ./assessment { Assessment, Judged, Setup }
+import ./assessment { Assessment, Judged, Setup, Verdict }
+import ./changes { Change, Comparison, Shares }
 import ./corrections { Correction }
-import ./spectrum { Point }
+import ./spectrum { Decibels, Point }
 import ./units { in_megahertz, signed }
 
 // `readings` are in order of frequency.
@@ -23,6 +24,74 @@ pub fn check_report(
     signed(peak.margin),
   ])
   report + indented_table(["peak MHz", "level", "limit", "margin"], rows)
+}
+
+// `readings` are in order of frequency.
+pub fn compare_report(name: Str, setup: Setup, readings: [Point], comparison: Comparison) -> Text {
+  was: Verdict = if comparison.had_passed { :passed } else { :failed }
+  var report = "{name}: was {was.label}, now {comparison.assessed.verdict.label}\n"
+  for note in scan_notes(setup, readings, comparison.assessed) { report.add("  {note}\n") }
+  report.add("  {comparison.changes.size.with_noun("margin", "margins")} changed\n")
+
+  rows = comparison.changes.map(change => change_row(setup, change))
+  report + indented_table(["MHz", "was", "now", "antenna", "cable", "slope", "boundary"], rows)
+}
+
+fn change_row(setup: Setup, change: Change) -> List<Text> {
+  var row: List<Text> = [in_megahertz(change.frequency), signed(change.was)]
+  match change.effect {
+    :moved(now, shares) => {
+      row.push(signed(now))
+      for (_, share) in named(shares) {
+        row.push(if share == 0 { "-" } else { signed(share) })
+      }
+    }
+    :withdrawn => {
+      antenna = coverage_cell(setup.antenna, change)
+      row.append(["none", antenna, coverage_cell(setup.cable, change), "-", "-"])
+    }
+  }
+
+  row
+}
+
+fn coverage_cell(correction: Correction, change: Change) -> Text {
+  if correction.covers(change.frequency) { "-" } else { "beyond" }
+}
+
+fn named(shares: Shares) -> [(Str, Decibels); 4] {
+  [
+    ("antenna table", shares.antenna),
+    ("cable table", shares.cable),
+    ("slope", shares.slope),
+    ("boundary", shares.boundary),
+  ]
+}
+
+// Says why a past pass no longer holds: its worst margin, if that's negative, and any table that it
+// outruns.
+pub fn lost_pass_report(
+  name: Str,
+  setup: Setup,
+  readings: [Point],
+  comparison: Comparison,
+) -> Text {
+  var report = "  {name}\n"
+  worst = comparison.changes.min_by(change => if change.effect is :moved(now, _) { now } else { 0 })
+  if worst is some(change) and change.effect is :moved(now, shares) and now < 0 {
+    causes = named(shares)
+      .filter(((_, share)) => share != 0)
+      .map(((cause, share)) => "{cause} {signed(share)}")
+    movement = "went from {signed(change.was)} to {signed(now)} dB"
+    report.add("    {in_megahertz(change.frequency)} MHz {movement}: {causes.join(", ")}\n")
+  }
+
+  for note in coverage_notes(setup, readings) { report.add("    {note}\n") }
+  report
+}
+
+pub fn lost_passes_summary(lost_reports: [Text], past_passes: Int) -> Text {
+  "Past passes that no longer hold: {lost_reports.size} of {past_passes}\n{lost_reports.join("")}"
 }
 
 // Says what was scanned, and counts the readings that are over the limit or weren't judged.

@@ -27,3 +27,7 @@ for device in charger drill monitor router; do expect_line "scans/$device.csv: F
 expect_line 'scans/lamp.csv: INCOMPLETE'
 
 expect_exit 2 check missing.csv --spacing 5MHz
+
+expect_exit 0 compare scans/kettle.csv scans/drill.csv
+expect_exit 1 compare scans/*.csv
+expect_line 'Past passes that no longer hold: 4 of 5'
