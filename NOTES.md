@@ -14,3 +14,15 @@
 5. The worst point always appears in the peak list.
 6. Listed peaks keep the required spacing.
 7. Every changed margin is explained in full by a correction table, a slope or a boundary.
+
+## Other rules
+- Frequencies are rounded to the nearest millihertz, and each level that's read or interpolated to the nearest 0.001 dB. A margin is exact from there, so it's within 0.004 dB of the unrounded one.
+- A frequency is from 0.001 Hz to 3000 GHz, and a level is from -1000 to 1000 dB. A file with any other value, such as an instrument's 9.91e37 for "no reading", is refused.
+- A scan has to be in dBuV. Its readings may be in any order, and a repeated frequency keeps every reading.
+- A correction table has at least two rows, with rising frequencies. Its values are added to the reading, so an amplifier's gain is negative.
+- Limit segments include both ends, and may be in any order. Where they overlap, the stricter applies throughout, and the change counts as a boundary's.
+- A reading beyond a correction table has no margin, so it's never a peak or the worst point. It stops a pass even where no limit applies.
+- A peak has a smaller margin than the readings on either side, and a flat top counts once. Peaks are taken worst first, skipping any that's closer than the spacing to one already listed. A tie goes to the lower frequency.
+- A past result is worked out again by running the older module on the same files. No saved verdicts are read.
+- A margin whose shares cancel exactly hasn't changed, and isn't listed.
+- If any file is refused, no report is printed, even for the other scans.
