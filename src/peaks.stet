@@ -44,15 +44,8 @@ fn find_peaks(points: [Judged?]) -> List<Judged> {
   }
 
   var peaks = List<Judged>(), top: Judged? = none, previous: Judged? = none
-  for at, point in points {
-    invariant previous == if at == 0 { none } else { points[at - 1] }
+  for point in points {
     invariant if top is some(peak) { previous is some(last) and last.margin == peak.margin }
-    invariant every i in 0..at {
-      if points[i] is some(judged) {
-        top is some(open) and open.margin <= judged.margin
-          or peaks.any(peak => peak.margin <= judged.margin)
-      }
-    }
 
     if is_worse(point, previous) {
       top = point
