@@ -26,3 +26,4 @@
 - A past result is worked out again by running the older module on the same files. No saved verdicts are read.
 - A margin whose shares cancel exactly hasn't changed, and isn't listed.
 - If any file is refused, no report is printed, even for the other scans.
+- An option can't be given twice, so the losses of several cables have to be added into one table.

@@ -128,7 +128,7 @@ fn run(command: Command) -> u8 {
 }
 
 fn main() -> u8 {
-  command = cli.read<Command>("margins") catch e { return cli.report(e) }
+  command = cli.read<Command>("margins", reject_repeats: true) catch e { return cli.report(e) }
   run(command) catch failure {
     io.report(failure.exit_code, "margins: {system.unquoted_line(failure.message)}")
   }

@@ -146,6 +146,15 @@ test "bad input gives no verdict at all" with scenarios {
   })
 }
 
+test "a second table is refused, since dropping a loss could pass a scan" with scenarios {
+  with_lab(() => {
+    for command in ["check quiet --spacing 1MHz", "compare quiet"] {
+      refused = run_command("{command} {tables} --cable cable")
+      expect refused.exit_code == 2 and refused.stdout == ""
+    }
+  })
+}
+
 test "a report that's lost isn't a pass" with scenarios {
   with_lab(() => {
     process = start_command("check quiet {tables} --spacing 1MHz")
