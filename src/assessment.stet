@@ -18,6 +18,11 @@ pub table Verdict | label: Str {
 pub data Assessment { verdict: Verdict, points: List<Judged?> }
 
 pub fn Setup.can_correct(self, frequency: Frequency) -> Bool {
+  claim result
+    == (max(@antenna.lowest(), @cable.lowest())
+      <= frequency
+      <= min(@antenna.highest(), @cable.highest()))
+
   @antenna.covers(frequency) and @cable.covers(frequency)
 }
 

@@ -20,6 +20,8 @@ pub data Segment { from: Point, to: Point } where from.frequency < to.frequency
 pub type Scale = linear | log
 
 pub fn Segment.covers(self, frequency: Frequency) -> Bool {
+  claim result == not (frequency < @from.frequency or frequency > @to.frequency)
+
   @from.frequency <= frequency <= @to.frequency
 }
 
