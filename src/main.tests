@@ -39,6 +39,18 @@ test "a scan that passes lists its peaks" with scenarios {
   })
 }
 
+test "six peaks are listed, unless --peaks says otherwise" with scenarios {
+  with_lab(() => {
+    // There are eight peaks, and the antenna makes each worse than the one before.
+    rows = List.filled_by(8, i => "{i + 1}10,0\n{i + 1}20,-30\n")
+    write_file("comb", "MHz,dBuV\n{rows.join("")}")
+    for (option, expected) in [("", "810 710 610 510 410 310"), (" --peaks 2", "810 710")] {
+      report = run_command("check comb {tables} --spacing 1MHz{option}").stdout
+      expect report.lines()[3..].map(line => line.trim().cut(' ').0).join(" ") == expected
+    }
+  })
+}
+
 test "scans that don't pass say why" with scenarios {
   with_lab(() => {
     expect run_command("check step wide {tables} --spacing 1GHz") == CommandResult {
