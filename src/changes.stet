@@ -2,6 +2,7 @@
 import ./assessment { Assessment, Setup }
 import ./corrections { Correction }
 import ./legacy { Legacy }
+import ./limits { LimitLine }
 import ./spectrum { Decibels, Frequency, Margin, Point }
 import ./units
 
@@ -44,21 +45,70 @@ pub fn compare(setup: Setup, readings: [Point]) -> Comparison {
   Comparison { had_passed: past.passed, assessed: setup.assess(readings), changes }
 }
 
+spec fn is_changed(setup: Setup, reading: Point, old_margin: Margin?) -> Bool {
+  old_margin != setup.judge(reading).map(judged => judged.margin)
+}
+
+// The change has the reading's margins from then and now, and puts all of the difference down to
+// the right causes.
+spec fn is_account_of(change: Change, setup: Setup, reading: Point, old_margin: Margin?) -> Bool {
+  change.frequency == reading.frequency and old_margin == change.was and match change.effect {
+    :moved(now, shares) => setup.judge(reading) is some(judged)
+      and now == judged.margin
+      and now == change.was + shares.antenna + shares.cable + shares.slope + shares.boundary
+      and are_measured(shares, setup, reading.frequency)
+      and blame_no_bystander(shares, setup, reading.frequency)
+    :withdrawn => not setup.can_correct(reading.frequency)
+  }
+}
+
+// A table's share is what its own scale takes off a margin, and the slope's is what the limit's
+// scale adds to the looser limit. A boundary's is the drop from there to the stricter one.
+spec fn are_measured(shares: Shares, setup: Setup, frequency: Frequency) -> Bool {
+  setup.antenna.at(frequency) is some(factor)
+    and setup.cable.at(frequency) is some(loss)
+    and setup.limit.at(frequency) is some(strictest)
+    and setup.limit.loosest_at(frequency, :linear) is some(old_limit)
+    and setup.limit.loosest_at(frequency, setup.limit.scale) is some(loosest)
+    and factor + shares.antenna == setup.antenna.interpolate(frequency, :linear)
+    and loss + shares.cable == setup.cable.interpolate(frequency, :linear)
+    and old_limit + shares.slope == loosest
+    and loosest + shares.boundary == strictest
+}
+
+// Whatever the shares' sizes, nobody is sent to look at something that the older module got right.
+spec fn blame_no_bystander(shares: Shares, setup: Setup, frequency: Frequency) -> Bool {
+  (shares.antenna == 0 or is_between_log_rows(setup.antenna, frequency))
+    and (shares.cable == 0 or is_between_log_rows(setup.cable, frequency))
+    and (shares.slope == 0 or is_on_log_slope(setup.limit, frequency))
+    and (shares.boundary == 0 or (shares.boundary < 0 and is_shared(setup.limit, frequency)))
+}
+
+spec fn is_between_log_rows(correction: Correction, frequency: Frequency) -> Bool {
+  correction.scale == :log and every row in correction.rows { row.frequency != frequency }
+}
+
+spec fn is_on_log_slope(limit: LimitLine, frequency: Frequency) -> Bool {
+  limit.scale == :log and any segment in limit.segments {
+    segment.from.frequency < frequency < segment.to.frequency
+      and segment.from.level != segment.to.level
+  }
+}
+
+spec fn is_shared(limit: LimitLine, frequency: Frequency) -> Bool {
+  any a in limit.segments {
+    any b in limit.segments { a != b and a.covers(frequency) and b.covers(frequency) }
+  }
+}
+
 // Returns none if the margin is as it was.
 fn explain(setup: Setup, reading: Point, old_margin: Margin?) -> Change? {
   // No change goes unreported.
   claim if succeeds {
-    (result is none) == (old_margin == setup.judge(reading).map(judged => judged.margin))
+    (result is not none) == is_changed(setup, reading, old_margin)
   }
 
-  claim if succeeds and result is some(change) {
-    change.frequency == reading.frequency and old_margin == change.was and match change.effect {
-      :moved(now, shares) => setup.judge(reading) is some(judged)
-        and now == judged.margin
-        and now == change.was + shares.antenna + shares.cable + shares.slope + shares.boundary
-      :withdrawn => not setup.can_correct(reading.frequency)
-    }
-  }
+  claim if succeeds and result is some(change) { is_account_of(change, setup, reading, old_margin) }
 
   frequency = reading.frequency
   if (old_margin is none) != (setup.limit.at(frequency) is none) {
@@ -81,19 +131,8 @@ fn explain(setup: Setup, reading: Point, old_margin: Margin?) -> Change? {
 // Replaces the older module's rules one at a time, and measures what each replacement does.
 fn shares_at(setup: Setup, frequency: Frequency) -> Shares {
   require setup.can_correct(frequency)
-
-  // A table that the older module read correctly is never blamed.
-  claim if setup.antenna.scale == :linear { result.antenna == 0 }
-  claim if setup.cable.scale == :linear { result.cable == 0 }
-  claim if setup.limit.scale == :linear { result.slope == 0 }
-
-  // A boundary only ever costs margin, and only where two segments share the frequency.
-  claim result.boundary <= 0
-  claim if result.boundary != 0 {
-    any a in setup.limit.segments {
-      any b in setup.limit.segments { a != b and a.covers(frequency) and b.covers(frequency) }
-    }
-  }
+  claim are_measured(result, setup, frequency)
+  claim blame_no_bystander(result, setup, frequency)
 
   limit = setup.limit
   (some(linear), some(loosest), some(strictest)) = (
@@ -101,6 +140,12 @@ fn shares_at(setup: Setup, frequency: Frequency) -> Shares {
     limit.loosest_at(frequency, limit.scale),
     limit.at(frequency),
   ) else panic("a reading that has a margin has a limit")
+
+  prove loosest == linear or is_on_log_slope(limit, frequency) by {
+    prove if limit.scale == :log and not is_on_log_slope(limit, frequency) { loosest <= linear }
+    prove if limit.scale == :log and not is_on_log_slope(limit, frequency) { loosest >= linear }
+    cases limit.scale
+  }
 
   Shares {
     antenna: table_share(setup.antenna, frequency),
@@ -112,5 +157,7 @@ fn shares_at(setup: Setup, frequency: Frequency) -> Shares {
 
 // A larger correction leaves a smaller margin.
 fn table_share(correction: Correction, frequency: Frequency) -> Decibels {
+  claim result == 0 or is_between_log_rows(correction, frequency)
+
   correction.interpolate(frequency, :linear) - correction.interpolate(frequency, correction.scale)
 }

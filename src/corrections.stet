@@ -25,6 +25,11 @@ pub fn Correction.at(self, frequency: Frequency) -> Level? {
     }
   }
 
+  // A calibrated frequency gets just the level that's written for it.
+  claim every row in @rows {
+    if row.frequency == frequency { result == row.level }
+  }
+
   if not @covers(frequency) { return none }
   @interpolate(frequency, @scale)
 }
@@ -32,6 +37,14 @@ pub fn Correction.at(self, frequency: Frequency) -> Level? {
 // Reads the table as if it had declared `scale`.
 pub fn Correction.interpolate(self, frequency: Frequency, scale: Scale) -> Level {
   require @covers(frequency)
+  claim any i in 1..@rows.size {
+    @rows[i - 1].frequency <= frequency <= @rows[i].frequency
+      and result == Segment { from: @rows[i - 1], to: @rows[i] }.level_at(frequency, scale)
+  }
+
+  claim every row in @rows {
+    if row.frequency == frequency { result == row.level }
+  }
 
   above = max(@rows.partition_point(row => row.frequency < frequency), 1)
   Segment { from: @rows[above - 1], to: @rows[above] }.level_at(frequency, scale)

@@ -42,7 +42,9 @@ pub fn LimitLine.at(self, frequency: Frequency) -> Level? {
 pub fn LimitLine.loosest_at(self, frequency: Frequency, scale: Scale) -> Level? {
   claim every segment in @segments {
     if segment.covers(frequency) {
-      result is some(limit) and limit >= segment.level_at(frequency, scale)
+      segment.level_at(frequency, scale) returns _
+        and result is some(limit)
+        and limit >= segment.level_at(frequency, scale)
     }
   }
 
