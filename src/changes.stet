@@ -1,7 +1,7 @@
 // Compares the older module's margins with today's, and attributes each change to its causes.
 import ./assessment { Assessment, Setup }
 import ./corrections { Correction }
-import ./legacy { Legacy }
+import ./legacy { Legacy, OldResult }
 import ./limits { LimitLine }
 import ./spectrum { Decibels, Frequency, Margin, Point }
 import ./units
@@ -28,9 +28,36 @@ pub fn Unexplained.message(self) -> Text {
   }
 }
 
-pub fn Comparison.is_lost_pass(self) -> Bool { @had_passed and @assessed.verdict != :passed }
+pub fn Comparison.is_lost_pass(self) -> Bool {
+  claim result == (@had_passed and @assessed.verdict is :failed | :incomplete)
+
+  @had_passed and @assessed.verdict != :passed
+}
 
 pub fn compare(setup: Setup, readings: [Point]) -> Comparison {
+  // The older module is asked once, about this very scan and these tables.
+  claim Legacy.compare.calls.size == 1
+  claim before Legacy.compare(scan, antenna, cable, limit) {
+    scan == readings
+      and antenna == setup.antenna.rows
+      and cable == setup.cable.rows
+      and limit == setup.limit.segments
+  }
+
+  claim if succeeds { result.assessed == setup.assess(readings) }
+  claim if succeeds {
+    any Legacy.compare returned past {
+      result.had_passed == past.passed
+        and past.margins.size == readings.size
+        and lists_changes_before(readings.size, result.changes, setup, readings, past.margins)
+    }
+  }
+
+  // An answer that follows the older module's known rules is never refused.
+  claim if fails {
+    any Legacy.compare returned past { not follows_old_rules(past, setup, readings) }
+  }
+
   past = Legacy.compare(readings, setup.antenna.rows, setup.cable.rows, setup.limit.segments)
   if past.margins.size != readings.size { fail Unexplained.verdict }
   was_clear = past.margins.any(margin => margin is not none)
@@ -39,10 +66,51 @@ pub fn compare(setup: Setup, readings: [Point]) -> Comparison {
 
   var changes = List<Change>()
   for i, reading in readings {
+    invariant lists_changes_before(i, changes, setup, readings, past.margins)
+
     if explain(setup, reading, past.margins[i]) is some(change) { changes.push(change) }
   }
 
   Comparison { had_passed: past.passed, assessed: setup.assess(readings), changes }
+}
+
+// Of the readings before `end`, each whose margin changed is listed once and in order, and no other
+// is.
+spec fn lists_changes_before(
+  end: Int,
+  changes: [Change],
+  setup: Setup,
+  readings: [Point],
+  old_margins: [Margin?],
+) -> Bool {
+  changed = range_list(0, end).filter(i => is_changed(setup, readings[i], old_margins[i]))
+  changes.size == changed.size and every k, i in changed {
+    is_account_of(changes[k], setup, readings[i], old_margins[i])
+  }
+}
+
+spec fn follows_old_rules(past: OldResult, setup: Setup, readings: [Point]) -> Bool {
+  past.margins.size == readings.size
+    and every i, reading in readings { is_old_margin(past.margins[i], setup, reading) }
+    and past.passed
+      == (any margin in past.margins { margin is not none } and every margin in past.margins {
+        if margin is some(was) { was >= 0 }
+      })
+}
+
+// The older module reads everything linearly, and takes the looser limit. Beyond a table, it may
+// give any margin.
+spec fn is_old_margin(margin: Margin?, setup: Setup, reading: Point) -> Bool {
+  frequency = reading.frequency
+  if not setup.limit.segments.any(segment => segment.covers(frequency)) { return margin is none }
+  was = margin else return false
+  if not setup.can_correct(frequency) { return true }
+  limit = setup.limit.loosest_at(frequency, :linear) else return false
+  was
+      + reading.level
+      + setup.antenna.interpolate(frequency, :linear)
+      + setup.cable.interpolate(frequency, :linear)
+    == limit
 }
 
 spec fn is_changed(setup: Setup, reading: Point, old_margin: Margin?) -> Bool {
@@ -109,6 +177,7 @@ fn explain(setup: Setup, reading: Point, old_margin: Margin?) -> Change? {
   }
 
   claim if succeeds and result is some(change) { is_account_of(change, setup, reading, old_margin) }
+  claim if is_old_margin(old_margin, setup, reading) { succeeds }
 
   frequency = reading.frequency
   if (old_margin is none) != (setup.limit.at(frequency) is none) {

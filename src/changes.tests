@@ -1,6 +1,5 @@
 // These tests call the real C module, except where they set its answer.
 import ./helpers { flat, point }
-import ./legacy { OldResult }
 import ./spectrum { Level, Megahertz, Scale, Segment }
 
 // 20 MHz is a third of the way from 10 to 40 MHz on a linear scale, and halfway on a log one.

@@ -14,6 +14,7 @@ pub fn LimitLine.at(self, frequency: Frequency) -> Level? {
   }
 
   // No limit is made up.
+  claim (result is not none) == @segments.any(segment => segment.covers(frequency))
   claim if result is some(limit) {
     any segment in @segments {
       segment.from.frequency <= frequency <= segment.to.frequency
@@ -40,6 +41,7 @@ pub fn LimitLine.at(self, frequency: Frequency) -> Level? {
 // Reads the line on `scale`, with the older module's rule for steps. This is only for explaining
 // changes.
 pub fn LimitLine.loosest_at(self, frequency: Frequency, scale: Scale) -> Level? {
+  claim (result is not none) == @segments.any(segment => segment.covers(frequency))
   claim every segment in @segments {
     if segment.covers(frequency) {
       segment.level_at(frequency, scale) returns _
