@@ -34,6 +34,23 @@ pub fn Comparison.is_lost_pass(self) -> Bool {
   @had_passed and @assessed.verdict != :passed
 }
 
+// Returns the change that leaves its reading furthest over the limit, or none if no change leaves
+// one over it.
+pub fn Comparison.worst_excess(self) -> Change? {
+  claim if result is some(worst) {
+    @changes.has(worst) and worst.effect is :moved(least, _) and least < 0
+  }
+
+  claim every change in @changes {
+    if change.effect is :moved(now, _) and now < 0 {
+      result is some(worst) and worst.effect is :moved(least, _) and least <= now
+    }
+  }
+
+  worst = try @changes.min_by(change => if change.effect is :moved(now, _) { now } else { 0 })
+  if worst.effect is :moved(least, _) and least < 0 { worst } else { none }
+}
+
 pub fn compare(setup: Setup, readings: [Point]) -> Comparison {
   // The older module is asked once, about this very scan and these tables.
   claim Legacy.compare.calls.size == 1
@@ -50,6 +67,25 @@ pub fn compare(setup: Setup, readings: [Point]) -> Comparison {
       result.had_passed == past.passed
         and past.margins.size == readings.size
         and lists_changes_before(readings.size, result.changes, setup, readings, past.margins)
+    }
+  }
+
+  // A past pass is lost just if a reading is now over the limit or beyond a table, so there's
+  // always a reason to give.
+  claim if succeeds and result.had_passed {
+    result.is_lost_pass()
+      == (result.worst_excess() is not none
+        or any reading in readings { not setup.can_correct(reading.frequency) })
+  }
+
+  // A lost pass is blamed on the worst margin of the whole scan.
+  claim if succeeds and result.had_passed {
+    every point in result.assessed.points {
+      if point is some(judged) and judged.margin < 0 {
+        result.worst_excess() is some(worst)
+          and worst.effect is :moved(least, _)
+          and least <= judged.margin
+      }
     }
   }
 

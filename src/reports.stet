@@ -77,8 +77,7 @@ pub fn lost_pass_report(
   comparison: Comparison,
 ) -> Text {
   var report = "  {name}\n"
-  worst = comparison.changes.min_by(change => if change.effect is :moved(now, _) { now } else { 0 })
-  if worst is some(change) and change.effect is :moved(now, shares) and now < 0 {
+  if comparison.worst_excess() is some(change) and change.effect is :moved(now, shares) {
     causes = named(shares)
       .filter(((_, share)) => share != 0)
       .map(((cause, share)) => "{cause} {signed(share)}")
