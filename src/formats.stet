@@ -10,7 +10,9 @@ pub data BadInput { line: Int, problem: Text }
 // Returns the readings in order of frequency.
 pub fn read_scan(text: Str) -> List<Point> {
   claim if succeeds {
-    result.size > 0 and every i in 1..result.size { result[i - 1].frequency <= result[i].frequency }
+    result.size > 0 and every j in 0..result.size {
+      every i in 0..j { result[i].frequency <= result[j].frequency }
+    }
   }
 
   var sheet = Sheet.new(text), readings = List<Point>()

@@ -8,8 +8,65 @@ spec fn are_apart(a: Judged, b: Judged, spacing: Frequency) -> Bool {
   a.frequency - b.frequency >= spacing or b.frequency - a.frequency >= spacing
 }
 
+// `a` is worse than `b`, or as bad and at no higher a frequency.
+spec fn outranks(a: Judged, b: Judged) -> Bool {
+  a.margin < b.margin or (a.margin == b.margin and a.frequency <= b.frequency)
+}
+
+spec fn are_in_order(points: [Judged?]) -> Bool {
+  every j in 0..points.size {
+    every i in 0..j {
+      if points[i] is some(a) and points[j] is some(b) { a.frequency <= b.frequency }
+    }
+  }
+}
+
+// The point at `at` has a larger margin than `peak`, or has none, or is past an end of the scan.
+spec fn is_below(points: [Judged?], at: Int, peak: Judged) -> Bool {
+  if 0 <= at < points.size and points[at] is some(other) {
+    other.margin > peak.margin
+  } else {
+    true
+  }
+}
+
+// The points from `start` up to `end` begin with `peak`, all have its margin, and follow a rise.
+spec fn is_top(points: [Judged?], start: Int, end: Int, peak: Judged) -> Bool {
+  0 <= start < end <= points.size
+    and points[start] == peak
+    and is_below(points, start - 1, peak)
+    and every i in start..end { points[i] is some(other) and other.margin == peak.margin }
+}
+
+// It's a top that's followed by a fall.
+spec fn is_peak_at(points: [Judged?], start: Int, end: Int, peak: Judged) -> Bool {
+  is_top(points, start, end, peak) and is_below(points, end, peak)
+}
+
+spec fn is_peak_of(points: [Judged?], peak: Judged) -> Bool {
+  any start in 0..points.size {
+    any end in 0..=points.size { is_peak_at(points, start, end, peak) }
+  }
+}
+
+// A peak may be left out only for a worse one that's listed too close to it, or if the list is full
+// of worse ones.
+spec fn is_crowded_out(peak: Judged, listed: [Judged], spacing: Frequency, count: Int) -> Bool {
+  any other in listed {
+    outranks(other, peak) and not are_apart(other, peak, spacing)
+  } or (listed.size == count and every other in listed { outranks(other, peak) })
+}
+
+spec fn is_ranked(peaks: [Judged]) -> Bool {
+  every j in 0..peaks.size {
+    every i in 0..j { outranks(peaks[i], peaks[j]) }
+  }
+}
+
 // Takes the points in order of frequency, and returns up to `count` peaks, worst first.
 pub fn worst_peaks(points: [Judged?], spacing: Frequency, count: PeakCount) -> List<Judged> {
+  proved require are_in_order(points)
+
   // The worst point always appears, at the top of the list.
   claim every point in points {
     if point is some(judged) { result.size > 0 and result[0].margin <= judged.margin }
@@ -23,6 +80,15 @@ pub fn worst_peaks(points: [Judged?], spacing: Frequency, count: PeakCount) -> L
   }
 
   claim result.size <= count
+
+  // Only peaks are listed, worst first, and none is left out without a reason.
+  claim every peak in result { is_peak_of(points, peak) }
+  claim is_ranked(result)
+  claim every peak: Judged {
+    if is_peak_of(points, peak) {
+      result.has(peak) or is_crowded_out(peak, result, spacing, count)
+    }
+  }
 
   space_out(find_peaks(points).sorted_by(peak => peak.margin), spacing, count)
 }
@@ -43,13 +109,54 @@ fn find_peaks(points: [Judged?]) -> List<Judged> {
     }
   }
 
+  claim every peak in result { is_peak_of(points, peak) }
+  claim every peak: Judged {
+    if is_peak_of(points, peak) { result.has(peak) }
+  }
+
+  claim if are_in_order(points) {
+    every j in 0..result.size {
+      every i in 0..j { result[i].frequency <= result[j].frequency }
+    }
+  }
+
   var peaks = List<Judged>(), top: Judged? = none, previous: Judged? = none
-  for point in points {
+  spec var top_start = 0
+  for at, point in points {
     invariant if top is some(peak) { previous is some(last) and last.margin == peak.margin }
+    invariant previous == if at == 0 { none } else { points[at - 1] }
+    invariant 0 <= top_start <= at
+    invariant if top is some(peak) { is_top(points, top_start, at, peak) }
+    invariant every peak in peaks { is_peak_of(points, peak) }
+    invariant every start in 0..at {
+      if points[start] is some(peak) and is_top(points, start, at, peak) { top == peak }
+    }
+
+    invariant every start in 0..at {
+      every end in 0..at {
+        if points[start] is some(peak) and is_peak_at(points, start, end, peak) { peaks.has(peak) }
+      }
+    }
+
+    invariant if are_in_order(points) {
+      every peak in peaks {
+        every i in top_start..points.size {
+          if points[i] is some(later) { peak.frequency <= later.frequency }
+        }
+      }
+    }
+
+    invariant if are_in_order(points) {
+      every j in 0..peaks.size {
+        every i in 0..j { peaks[i].frequency <= peaks[j].frequency }
+      }
+    }
 
     if is_worse(point, previous) {
       top = point
+      spec top_start = at
     } else if is_worse(previous, point) and top is some(peak) {
+      prove is_peak_at(points, top_start, at, peak)
       peaks.push(peak)
       top = none
     }
@@ -57,6 +164,7 @@ fn find_peaks(points: [Judged?]) -> List<Judged> {
     previous = point
   }
 
+  prove if top is some(peak) { is_peak_at(points, top_start, points.size, peak) }
   if top is some(peak) { peaks.push(peak) }
   peaks
 }
@@ -70,9 +178,30 @@ fn space_out(ranked: [Judged], spacing: Frequency, count: PeakCount) -> List<Jud
   }
 
   claim result.size <= count
+  claim if is_ranked(ranked) { is_ranked(result) }
+  claim if is_ranked(ranked) {
+    every peak in ranked {
+      result.has(peak) or is_crowded_out(peak, result, spacing, count)
+    }
+  }
 
   var listed = List<Judged>()
-  for peak in ranked {
+  for at, peak in ranked {
+    invariant if is_ranked(ranked) { is_ranked(listed) }
+    invariant if is_ranked(ranked) {
+      every other in listed {
+        every i in at..ranked.size { outranks(other, ranked[i]) }
+      }
+    }
+
+    invariant if is_ranked(ranked) {
+      every i in 0..at {
+        any other in listed {
+          outranks(other, ranked[i]) and not are_apart(other, ranked[i], spacing)
+        }
+      }
+    }
+
     if listed.size == count { break }
     if listed.all(other => (peak.frequency - other.frequency).abs() >= spacing) {
       listed.push(peak)
