@@ -7,13 +7,15 @@ import ./units { Unit }
 
 pub data BadInput { line: Int, problem: Text }
 
+pub spec fn is_in_order(readings: [Point]) -> Bool {
+  every j in 0..readings.size {
+    every i in 0..j { readings[i].frequency <= readings[j].frequency }
+  }
+}
+
 // Returns the readings in order of frequency.
 pub fn read_scan(text: Str) -> List<Point> {
-  claim if succeeds {
-    result.size > 0 and every j in 0..result.size {
-      every i in 0..j { result[i].frequency <= result[j].frequency }
-    }
-  }
+  claim if succeeds { result.size > 0 and is_in_order(result) }
 
   var sheet = Sheet.new(text), readings = List<Point>()
   unit = sheet.read_header("UNIT,dBuV")

@@ -5,10 +5,13 @@ import printf
 import system
 import ./assessment { Setup }
 import ./changes
+import ./corrections { Correction }
 import ./formats { BadInput }
 import ./legacy { Legacy }
+import ./limits { LimitLine }
 import ./peaks { PeakCount }
 import ./reports
+import ./spectrum { Point }
 import ./units
 
 // Checks radio noise scans against an emission limit.
@@ -40,7 +43,8 @@ CheckOptions is cli.Cli { spacing as "--spacing FREQUENCY" }
 // What a command prints, and whether all that it looked at is in order.
 type Outcome { report: Text, is_clear: Bool }
 
-type Failure { exit_code: u8, message: Text }
+// A failure never exits with a code that stands for a verdict.
+type Failure { exit_code: u8, message: Text } where exit_code > not_clear
 
 const not_clear: u8 = 1
 const bad_input: u8 = 2
@@ -58,7 +62,28 @@ fn load<T: Owned>(file: cli.File, parse: fn(Str) -> T fails BadInput) -> T {
   }
 }
 
+fn load_scan(file: cli.File) -> List<Point> {
+  claim if succeeds { formats.is_in_order(result) }
+
+  load(file, formats.read_scan)
+}
+
 fn load_setup(antenna: cli.File, cable: cli.File, limit: cli.File) -> Setup {
+  // No table stands in for another.
+  claim if succeeds {
+    any load<Correction>(file, _) returned got {
+      identical(file, antenna) and got == result.antenna
+    }
+  }
+
+  claim if succeeds {
+    any load<Correction>(file, _) returned got { identical(file, cable) and got == result.cable }
+  }
+
+  claim if succeeds {
+    any load<LimitLine>(file, _) returned got { identical(file, limit) and got == result.limit }
+  }
+
   Setup {
     antenna: load(antenna, formats.read_correction),
     cable: load(cable, formats.read_correction),
@@ -70,6 +95,31 @@ fn check_scans(scans: [cli.File], options: CheckOptions) -> Outcome {
   // Today's verdicts owe nothing to the older module.
   claim never uses Legacy
 
+  // Every scan is assessed as it was read, against the tables that the options name.
+  claim before load_setup(antenna, cable, limit) {
+    identical((antenna, cable, limit), (options.antenna, options.cable, options.limit))
+  }
+
+  claim before Setup.assess(setup, readings) {
+    last load_setup returned tables
+      and tables == setup
+      and last load_scan returned scan
+      and scan == readings
+  }
+
+  claim if succeeds {
+    every scan in scans {
+      any load_scan(file) returned readings {
+        identical(file, scan) and Setup.assess(readings: readings) returned _
+      }
+    }
+  }
+
+  // One scan that doesn't pass is never hidden by the others.
+  claim if succeeds {
+    result.is_clear == every Setup.assess returned assessed { assessed.verdict == :passed }
+  }
+
   spacing = units.read_with_unit(options.spacing) else fail Failure {
     exit_code: bad_input,
     message: "--spacing must be a frequency above zero with its unit, such as 120kHz",
@@ -79,7 +129,7 @@ fn check_scans(scans: [cli.File], options: CheckOptions) -> Outcome {
 
   var sections = List<Text>(), is_clear = true
   for scan in scans {
-    readings = load(scan, formats.read_scan)
+    readings = load_scan(scan)
     assessed = setup.assess(readings)
     worst = peaks.worst_peaks(assessed.points, spacing, options.peaks)
     sections.push(reports.check_report(name_of(scan), setup, readings, assessed, worst))
@@ -90,12 +140,48 @@ fn check_scans(scans: [cli.File], options: CheckOptions) -> Outcome {
 }
 
 fn compare_scans(scans: [cli.File], options: CompareOptions) -> Outcome {
+  // Every scan is compared as it was read, against the tables that the options name.
+  claim before load_setup(antenna, cable, limit) {
+    identical((antenna, cable, limit), (options.antenna, options.cable, options.limit))
+  }
+
+  claim before changes.compare(setup, readings) {
+    last load_setup returned tables
+      and tables == setup
+      and last load_scan returned scan
+      and scan == readings
+  }
+
+  claim if succeeds {
+    every scan in scans {
+      any load_scan(file) returned readings {
+        identical(file, scan) and changes.compare(readings: readings) returned _
+      }
+    }
+  }
+
+  // The summary gets a report of every lost pass, and of no other scan.
+  claim before reports.lost_pass_report(_, _, _, comparison) { comparison.is_lost_pass() }
+  claim before reports.lost_passes_summary(lost, _) {
+    every changes.compare returned comparison {
+      if comparison.is_lost_pass() {
+        any reports.lost_pass_report(_, _, _, reported) returned report {
+          reported == comparison and lost.has(report)
+        }
+      }
+    }
+  }
+
+  claim if succeeds {
+    result.is_clear == every changes.compare returned comparison { not comparison.is_lost_pass() }
+  }
+
   setup = load_setup(options.antenna, options.cable, options.limit)
 
   var sections = List<Text>(), lost = List<Text>(), past_passes = 0
   for scan in scans {
     name = name_of(scan)
-    readings = load(scan, formats.read_scan)
+    readings = load_scan(scan)
     comparison = changes.compare(setup, readings) catch e {
       fail Failure { exit_code: no_result, message: "{name}: {e.message()}" }
     }
@@ -114,7 +200,25 @@ fn compare_scans(scans: [cli.File], options: CompareOptions) -> Outcome {
   Outcome { report: sections.join("\n"), is_clear: lost.is_empty() }
 }
 
+// The whole report is printed, and nothing else, and the exit code agrees with it.
+spec fn is_delivered(outcome: Outcome, exit_code: u8) -> Bool {
+  io.printed() == outcome.report.bytes and exit_code == if outcome.is_clear { 0 } else { 1 }
+}
+
 fn run(command: Command) -> u8 {
+  // If a file is refused or a change can't be explained, no report is printed.
+  claim if check_scans failed _ or compare_scans failed _ { io.write_stdout never called }
+  claim if succeeds {
+    match command {
+      :check(scans, options) => any check_scans(files, given) returned outcome {
+        identical((files, given), (scans, options)) and is_delivered(outcome, result)
+      }
+      :compare(scans, options) => any compare_scans(files, given) returned outcome {
+        identical((files, given), (scans, options)) and is_delivered(outcome, result)
+      }
+    }
+  }
+
   outcome = match command {
     :check(scans, options) => check_scans(scans, options)
     :compare(scans, options) => compare_scans(scans, options)
@@ -128,6 +232,9 @@ fn run(command: Command) -> u8 {
 }
 
 fn main() -> u8 {
+  claim every run returned exit_code { result == exit_code }
+  claim if run failed _ { result >= 2 }
+
   command = cli.read<Command>("margins", reject_repeats: true) catch e { return cli.report(e) }
   run(command) catch failure {
     io.report(failure.exit_code, "margins: {system.unquoted_line(failure.message)}")
