@@ -107,7 +107,23 @@ pub fn compare(setup: Setup, readings: [Point]) -> Comparison {
     if explain(setup, reading, past.margins[i]) is some(change) { changes.push(change) }
   }
 
-  Comparison { had_passed: past.passed, assessed: setup.assess(readings), changes }
+  assessed = setup.assess(readings)
+
+  // A reading that had a margin still has one, unless it's beyond a table.
+  prove every i, reading in readings {
+    if past.margins[i] is not none and setup.can_correct(reading.frequency) {
+      assessed.points[i] is not none
+    }
+  }
+
+  // A margin that's negative now wasn't in a past pass, so it's among the changes.
+  prove every point in assessed.points {
+    if past.passed and point is some(judged) and judged.margin < 0 {
+      any change in changes { change.effect is :moved(now, _) and now == judged.margin }
+    }
+  }
+
+  Comparison { had_passed: past.passed, assessed, changes }
 }
 
 // Of the readings before `end`, each whose margin changed is listed once and in order, and no other

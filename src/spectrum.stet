@@ -25,30 +25,53 @@ pub fn Segment.covers(self, frequency: Frequency) -> Bool {
   @from.frequency <= frequency <= @to.frequency
 }
 
+// The level is within 0.0005001 dB of the straight line between the segment's ends. Both sides are
+// multiplied by the segment's width, so that nothing here is rounded.
+spec fn is_on_straight_line(level: Level, segment: Segment, frequency: Frequency) -> Bool {
+  width = segment.to.frequency.units - segment.from.frequency.units
+  exact = segment.from.level.units * (segment.to.frequency.units - frequency.units)
+    + segment.to.level.units * (frequency.units - segment.from.frequency.units)
+  -5001 * width <= 10_000 * (level.units * width - exact) <= 5001 * width
+}
+
 // Interpolates between the segment's ends, to the nearest 0.001 dB.
 pub fn Segment.level_at(self, frequency: Frequency, scale: Scale) -> Level {
   require @from.frequency <= frequency <= @to.frequency
   claim if frequency == @from.frequency { result == @from.level }
   claim if frequency == @to.frequency { result == @to.level }
   claim min(@from.level, @to.level) <= result <= max(@from.level, @to.level)
+  claim if scale == :linear { is_on_straight_line(result, self, frequency) }
 
   if frequency == @from.frequency { return @from.level }
   if frequency == @to.frequency { return @to.level }
 
   rise = (@to.level - @from.level).units
-  part = (F64(rise) * @fraction_at(frequency, scale)).round().to_int(min(rise, 0), max(rise, 0))
-    else panic("a fraction of a segment is from 0 to 1")
+  offset = (frequency - @from.frequency).units
+  width = (@to.frequency - @from.frequency).units
+  part = match scale {
+    :linear => linear_part(rise, offset, width)
+    :log => log_part(rise, offset, width, @from.frequency.units)
+  }
+
   @from.level + Decibels.units(part)
 }
 
-fn Segment.fraction_at(self, frequency: Frequency, scale: Scale) -> F64 {
-  start = F64(@from.frequency.units)
-  offset = F64((frequency - @from.frequency).units)
-  width = F64((@to.frequency - @from.frequency).units)
-  match scale {
-    :linear => offset / width
+fn linear_part(rise: Int, offset: Int, width: Int) -> Int {
+  // These follow from the ranges of levels and frequencies, and keep the floats' error small.
+  require -2_000_000 <= rise <= 2_000_000, 0 < offset < width <= 3_000_000_000_000_000
+  claim 10_000 * (result * width - rise * offset) <= 5001 * width
+  claim 10_000 * (rise * offset - result * width) <= 5001 * width
 
-    // This is ln(frequency / from) / ln(to / from), in a form that's accurate on a narrow segment.
-    :log => (offset / start).log1p() / (width / start).log1p()
-  }
+  part_of(rise, F64(offset) / F64(width))
+}
+
+// The fraction is ln(frequency / from) / ln(to / from), in a form that's accurate on a narrow
+// segment.
+fn log_part(rise: Int, offset: Int, width: Int, start: Int) -> Int {
+  part_of(rise, (F64(offset) / F64(start)).log1p() / (F64(width) / F64(start)).log1p())
+}
+
+fn part_of(rise: Int, fraction: F64) -> Int {
+  (F64(rise) * fraction).round().to_int(min(rise, 0), max(rise, 0))
+    else panic("a fraction of a segment is from 0 to 1")
 }
