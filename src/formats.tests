@@ -1,4 +1,5 @@
 import ./helpers { flat, point }
+import ./spectrum { Decibels, Megahertz }
 
 test "a scan is sorted, and keeps both readings at a repeated frequency" {
   expect read_scan("kHz,dBuV\n500,3\n150,1.5\n500,-2\n")
@@ -68,4 +69,83 @@ test "damaged files are read or refused, with no panic" (position: u16, replacem
   _ = read_correction(correction) catch e { expect e.line >= 1 }
   limit = damaged("scale,log\nfrom_MHz,to_MHz,from_dB,to_dB\n1,2,3,4\n", position, replacement)
   _ = read_limit(limit) catch e { expect e.line >= 1 }
+}
+
+// There are few frequencies, so that readings often repeat and segments often overlap.
+type Step = Int where 1 <= it <= 9
+type FewLevels = Int where -1 <= it <= 1
+
+// What a person or a spreadsheet may leave between two rows.
+table Filler | text: Str {
+  nothing    | "\n"
+  windows    | "\r\n"
+  blank      | "\n\n"
+  padding    | ",,\n,,,\n"
+  comment    | "\n# 1,2\n"
+}
+
+fn in_unit(step: Int, unit: Unit) -> Frequency {
+  hertz = match unit {
+    :hertz => 1
+    :kilohertz => 1000
+    :megahertz => 1_000_000
+    :gigahertz => 1_000_000_000
+  }
+
+  Megahertz.units(step * hertz * 1000)
+}
+
+test "a scan keeps every reading, even an exact repeat" (
+  rows: List<(Step, FewLevels, Filler)>,
+  unit: Unit,
+) {
+  var text = "{unit.symbol},dBuV\n5,0\n", written: List<Point> = [point(in_unit(5, unit), 0)]
+  for (step, level, filler) in rows {
+    text.add("{step},{level}{filler.text}")
+    written.push(point(in_unit(step, unit), Decibels(level)))
+  }
+
+  expect read_scan(text) == written.sorted_by(reading => reading.frequency)
+}
+
+test "a correction table keeps every row" (
+  rows: List<(Step, Level, Filler)>,
+  unit: Unit,
+  scale: Scale,
+) {
+  var text = "scale,{scale.name}\n{unit.symbol},dB\n1,0\n2,0\n", at = 2
+  var written: List<Point> = [point(in_unit(1, unit), 0), point(in_unit(2, unit), 0)]
+
+  // More rows could pass 3000 GHz, which is refused.
+  for (step, level, filler) in rows.first_items(300) {
+    at += step
+    text.add("{at},{level}{filler.text}")
+    written.push(point(in_unit(at, unit), level))
+  }
+
+  expect read_correction(text) == Correction { scale, rows: written }
+}
+
+test "a limit line keeps every segment, in any order and however they overlap" (
+  rows: List<(Step, Step, Level, Level, Filler)>,
+  unit: Unit,
+  scale: Scale,
+) {
+  var text = "scale,{scale.name}\nfrom_{unit.symbol},to_{unit.symbol},from_dB,to_dB\n4,6,0,0\n"
+  var written: List<Segment> = [flat(in_unit(4, unit), in_unit(6, unit), 0)]
+  for (start, width, first, last, filler) in rows {
+    text.add("{start},{start + width},{first},{last}{filler.text}")
+    to = point(in_unit(start + width, unit), last)
+    written.push(Segment { from: point(in_unit(start, unit), first), to })
+  }
+
+  expect read_limit(text) == LimitLine { scale, segments: written }
+}
+
+test "long tables are read to their ends" {
+  rows = List.filled_by(5000, i => "{i + 1},0\n").join("")
+  expect read_correction("scale,log\nMHz,dB\n{rows}").rows.size == 5000
+
+  segments = List.filled_by(5000, i => "{i + 1},{i + 2},0,0\n").join("")
+  expect read_limit("scale,log\nfrom_MHz,to_MHz,from_dB,to_dB\n{segments}").segments.size == 5000
 }

@@ -9,6 +9,16 @@ test "extra places are rounded" {
   expect read_level("-12.3456") == -12.346 and read_level("12.3454") == 12.345
 }
 
+test "a tie is rounded away from zero" {
+  expect read_level("12.3445") == 12.345 and read_level("-12.3445") == -12.345
+  expect read_frequency("1.0005", :hertz) == 0.000_001_001
+}
+
+test "the ends of each range are accepted" {
+  expect read_with_unit("0.001Hz") == 0.000_000_001 and read_with_unit("3000GHz") == 3_000_000
+  expect read_level("1000") == 1000 and read_level("-1000") == -1000
+}
+
 test "what isn't a frequency or a level is refused" {
   expect read_with_unit(each("5", "MHz", "0Hz", "-1Hz", "1mHz", "3000.1GHz", "1e300Hz", "nanHz"))
     is none
