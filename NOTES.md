@@ -18,6 +18,7 @@
 ## Other rules
 - Frequencies are rounded to the nearest millihertz, and each level that's read or interpolated to the nearest 0.001 dB. A margin is exact from there, so it's within 0.004 dB of the unrounded one.
 - A frequency is from 0.001 Hz to 3000 GHz, and a level is from -1000 to 1000 dB. A file with any other value, such as an instrument's 9.91e37 for "no reading", is refused.
+- A row whose first cell is #N/A, #REF!, #VALUE!, #DIV/0!, #NUM!, #NAME? or #NULL! is a spreadsheet's error and not a comment, so its file is refused.
 - A scan has to be in dBuV. Its readings may be in any order, and a repeated frequency keeps every reading.
 - A correction table has at least two rows, with rising frequencies. Its values are added to the reading, so an amplifier's gain is negative.
 - Limit segments include both ends, and may be in any order. Where they overlap, the stricter applies throughout, and the change counts as a boundary's.

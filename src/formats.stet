@@ -68,8 +68,12 @@ fn Sheet.error(self, problem: Str) -> BadInput { BadInput { line: max(@line, 1),
 
 fn Sheet.next_row(edit self) -> Row? {
   while @line < @lines.size {
-    outcome = @reader.add_line(@lines[@line])
+    text = @lines[@line]
     @line += 1
+    (first_cell, _) = text.cut(',')
+    if is_spreadsheet_error(first_cell) { fail @error("\"{first_cell}\" is a spreadsheet's error") }
+
+    outcome = @reader.add_line(text)
     if outcome is :invalid(kind) { fail @error("{kind.message()}") }
     if @reader.is_mid_row() { fail @error("a quote isn't closed") }
     if outcome is :need_input { continue }
@@ -81,6 +85,11 @@ fn Sheet.next_row(edit self) -> Row? {
   }
 
   none
+}
+
+// A row that starts with one of these looks like a comment, but skipping it could pass a bad scan.
+fn is_spreadsheet_error(cell: Str) -> Bool {
+  cell is "#N/A" | "#REF!" | "#VALUE!" | "#DIV/0!" | "#NUM!" | "#NAME?" | "#NULL!"
 }
 
 // There's no default, since a guess at the scale is what made the older module wrong.

@@ -42,6 +42,16 @@ test "a bad reading is refused with its line, and never skipped" {
   expect read_scan("# note\nMHz,dBuV\n30,1\n{row}\n50,1") fails BadInput { line: 4, .. }
 }
 
+test "a spreadsheet's error in place of a frequency isn't taken for a comment" {
+  cell = each("#N/A", "#REF!", "#VALUE!", "#DIV/0!", "#NUM!", "#NAME?", "#NULL!")
+  expect read_scan("MHz,dBuV\n30,1\n{cell},90\n") fails BadInput { line: 3, .. }
+  expect read_correction("scale,log\nMHz,dB\n30,1\n{cell},9\n50,1") fails BadInput { line: 4, .. }
+  expect read_limit(
+    "scale,log\nfrom_MHz,to_MHz,from_dB,to_dB\n1,2,3,3\n{cell},4,0,0"
+  ) fails BadInput { line: 4, .. }
+  expect read_scan("# {cell},90\n#Note\nMHz,dBuV\n30,1\n#40,90\n") == [point(30, 1)]
+}
+
 test "a table's frequencies have to rise" {
   end = each("30", "29")
   expect read_correction("scale,log\nMHz,dB\n30,1\n{end},2") fails BadInput { line: 4, .. }
