@@ -125,12 +125,58 @@ test "a comparison exits with 0 if every past pass holds" with scenarios {
   })
 }
 
+test "the summary counts only past passes, and one that's lost is enough to exit with 1"
+    with scenarios {
+  with_lab(() => {
+    // This antenna's factor falls, so its log scale clears a scan that used to fail.
+    write_file("antenna", "scale,log\nMHz,dB\n10,30\n1000,10\n")
+    write_file("cleared", "MHz,dBuV\n200,25\n")
+    write_file("steady", "MHz,dBuV\n10,0\n")
+    expect run_command("compare cleared steady {tables}") == CommandResult {
+      stdout: """
+        cleared: was FAIL, now PASS
+          1 reading from 200 to 200 MHz
+          1 margin changed
+          MHz     was     now  antenna  cable  slope  boundary
+          200  -5.162  +4.010   +9.172      -      -         -
+
+        steady: was PASS, now PASS
+          1 reading from 10 to 10 MHz
+          0 margins changed
+
+        Past passes that no longer hold: 0 of 1
+
+        """,
+    }
+
+    for scans in ["wide cleared steady", "cleared steady wide"] {
+      summary = run_command("compare {scans} {tables} --summary")
+      expect summary.exit_code == 1
+      expect summary.stdout.starts_with("Past passes that no longer hold: 1 of 2\n  wide\n")
+    }
+  })
+}
+
+test "a file's name can't add a line to a report" with scenarios {
+  with_lab(() => {
+    write_file("a\u{1b}Eb", "MHz,dBuV\n10,90\n")  // To a terminal, ESC E starts a new line.
+    report = run_command("check a\u{1b}Eb {tables} --spacing 1MHz").stdout
+    expect report.starts_with("a\u{fffd}Eb: FAIL\n")
+  })
+}
+
 test "a change that can't be explained gives no report" with scenarios {
   with_lab(() => {
     Legacy.compare.answer_next(legacy.OldResult { passed: true, margins: [41, 14.182] })
     expect run_command("compare step {tables}") == CommandResult {
       exit_code: 3,
       stderr: "margins: step: the older module's margin at 10 MHz can't be explained\n",
+    }
+
+    Legacy.compare.answer_next(legacy.OldResult { passed: false, margins: [40, 14.182] })
+    expect run_command("compare step {tables}") == CommandResult {
+      exit_code: 3,
+      stderr: "margins: step: the older module's verdict can't be explained\n",
     }
   })
 }
@@ -139,6 +185,11 @@ test "bad input gives no verdict at all" with scenarios {
   with_lab(() => {
     write_file("bad", "MHz,dBuV\n10,9\n20,high\n")
     expect run_command("check quiet bad {tables} --spacing 1MHz") == CommandResult {
+      exit_code: 2,
+      stderr: "margins: bad:3: \"high\" isn't a level from -1000 to 1000 dB\n",
+    }
+
+    expect run_command("compare step bad {tables}") == CommandResult {
       exit_code: 2,
       stderr: "margins: bad:3: \"high\" isn't a level from -1000 to 1000 dB\n",
     }
