@@ -8,6 +8,8 @@ import subprocess
 
 # The program rounds each of three interpolated levels to 0.001 dB.
 TOLERANCE = 0.0015001
+# A share is the difference of two of them.
+SHARE_TOLERANCE = 0.0010001
 SPACING = 5_000_000
 
 rng = random.Random(1)
@@ -39,13 +41,29 @@ def between(start, end, frequency, axis):
     return start[1] + (end[1] - start[1]) * fraction
 
 
+def correction(table, frequency, axis):
+    above = max(bisect.bisect_left(table, (frequency,)), 1)
+    return between(table[above - 1], table[above], frequency, axis)
+
+
+def limit_at(frequency, axis, choose):
+    return choose(between(a, b, frequency, axis) for a, b in limit if a[0] <= frequency <= b[0])
+
+
 def margin(frequency, reading, axis, choose):
-    level = reading
-    for table in antenna, cable:
-        above = max(bisect.bisect_left(table, (frequency,)), 1)
-        level += between(table[above - 1], table[above], frequency, axis)
-    limits = [between(a, b, frequency, axis) for a, b in limit if a[0] <= frequency <= b[0]]
-    return choose(limits) - level
+    level = reading + correction(antenna, frequency, axis) + correction(cable, frequency, axis)
+    return limit_at(frequency, axis, choose) - level
+
+
+def expected_shares(frequency):
+    """Gives the antenna's, the cable's, the slope's and a boundary's, in the report's order."""
+    tables = [
+        correction(table, frequency, float) - correction(table, frequency, math.log10)
+        for table in (antenna, cable)
+    ]
+    loosest = limit_at(frequency, math.log10, max)
+    slope = loosest - limit_at(frequency, float, max)
+    return [*tables, slope, limit_at(frequency, math.log10, min) - loosest]
 
 
 def hertz(cell):
@@ -73,6 +91,8 @@ for cell, was, now, *shares in changes:
     assert abs(float(was) - old[hertz(cell)]) <= TOLERANCE, cell
     assert abs(float(now) - new[hertz(cell)]) <= TOLERANCE, cell
     assert round(float(now) - float(was) - sum(float(s) for s in shares if s != "-"), 6) == 0, cell
+    for share, expected in zip(shares, expected_shares(hertz(cell)), strict=True):
+        assert abs((0 if share == "-" else float(share)) - expected) <= SHARE_TOLERANCE, cell
 
 changed = {hertz(row[0]) for row in changes}
 assert all(abs(new[f] - old[f]) <= 2 * TOLERANCE for f in new.keys() - changed)

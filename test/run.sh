@@ -31,3 +31,17 @@ expect_exit 2 check missing.csv --spacing 5MHz
 expect_exit 0 compare scans/kettle.csv scans/drill.csv
 expect_exit 1 compare scans/*.csv
 expect_line 'Past passes that no longer hold: 4 of 5'
+
+# This is the summary that README.md shows.
+expect_exit 1 compare scans/*.csv --summary
+diff - out <<'END'
+Past passes that no longer hold: 4 of 5
+  scans/charger.csv
+    60 MHz went from +0.850 to -0.180 dB: antenna table +1.177, slope -2.207
+  scans/lamp.csv
+    1 reading beyond the cable table, which covers 30 to 930 MHz
+  scans/monitor.csv
+    450 MHz went from +1.277 to -1.210 dB: antenna table -2.487
+  scans/router.csv
+    230 MHz went from +5.012 to -2.629 dB: antenna table -0.641, boundary -7.000
+END
