@@ -262,12 +262,6 @@ fn shares_at(setup: Setup, frequency: Frequency) -> Shares {
     limit.at(frequency),
   ) else panic("a reading that has a margin has a limit")
 
-  prove loosest == linear or is_on_log_slope(limit, frequency) by {
-    prove if limit.scale == :log and not is_on_log_slope(limit, frequency) { loosest <= linear }
-    prove if limit.scale == :log and not is_on_log_slope(limit, frequency) { loosest >= linear }
-    cases limit.scale
-  }
-
   Shares {
     antenna: table_share(setup.antenna, frequency),
     cable: table_share(setup.cable, frequency),

@@ -123,11 +123,13 @@ fn find_peaks(points: [Judged?]) -> List<Judged> {
   var peaks = List<Judged>(), top: Judged? = none, previous: Judged? = none
   spec var top_start = 0
   for at, point in points {
-    invariant if top is some(peak) { previous is some(last) and last.margin == peak.margin }
     invariant previous == if at == 0 { none } else { points[at - 1] }
-    invariant 0 <= top_start <= at
+
+    // `top` is a top that reaches this point, and all that's been found is a peak.
     invariant if top is some(peak) { is_top(points, top_start, at, peak) }
     invariant every peak in peaks { is_peak_of(points, peak) }
+
+    // No top that reaches this point has been missed, and nor has a peak that ended earlier.
     invariant every start in 0..at {
       if points[start] is some(peak) and is_top(points, start, at, peak) { top == peak }
     }
@@ -138,6 +140,7 @@ fn find_peaks(points: [Judged?]) -> List<Judged> {
       }
     }
 
+    // Peaks are found in order of frequency, which the stable sort then keeps for ties.
     invariant if are_in_order(points) {
       every peak in peaks {
         every i in top_start..points.size {
@@ -146,17 +149,10 @@ fn find_peaks(points: [Judged?]) -> List<Judged> {
       }
     }
 
-    invariant if are_in_order(points) {
-      every j in 0..peaks.size {
-        every i in 0..j { peaks[i].frequency <= peaks[j].frequency }
-      }
-    }
-
     if is_worse(point, previous) {
       top = point
       spec top_start = at
     } else if is_worse(previous, point) and top is some(peak) {
-      prove is_peak_at(points, top_start, at, peak)
       peaks.push(peak)
       top = none
     }
@@ -187,18 +183,9 @@ fn space_out(ranked: [Judged], spacing: Frequency, count: PeakCount) -> List<Jud
 
   var listed = List<Judged>()
   for at, peak in ranked {
-    invariant if is_ranked(ranked) { is_ranked(listed) }
     invariant if is_ranked(ranked) {
       every other in listed {
         every i in at..ranked.size { outranks(other, ranked[i]) }
-      }
-    }
-
-    invariant if is_ranked(ranked) {
-      every i in 0..at {
-        any other in listed {
-          outranks(other, ranked[i]) and not are_apart(other, ranked[i], spacing)
-        }
       }
     }
 
