@@ -115,6 +115,14 @@ fn check_scans(scans: [cli.File], options: CheckOptions) -> Outcome {
     }
   }
 
+  // Peaks are picked from that scan, with the spacing and the count that were asked for.
+  claim before peaks.worst_peaks(points, spacing, count) {
+    last Setup.assess returned assessed
+      and assessed.points == points
+      and units.read_with_unit(options.spacing) == spacing
+      and count == options.peaks
+  }
+
   // One scan that doesn't pass is never hidden by the others.
   claim if succeeds {
     result.is_clear == every Setup.assess returned assessed { assessed.verdict == :passed }
@@ -172,6 +180,11 @@ fn compare_scans(scans: [cli.File], options: CompareOptions) -> Outcome {
     }
   }
 
+  claim if succeeds {
+    any reports.lost_passes_summary returned summary { result.report.ends_with(summary) }
+  }
+
+  // One lost pass is never hidden by those that hold.
   claim if succeeds {
     result.is_clear == every changes.compare returned comparison { not comparison.is_lost_pass() }
   }
