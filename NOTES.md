@@ -5,6 +5,7 @@
 - **Which axis does a table's scale describe?** Here it's the frequency axis. Levels are always interpolated in dB.
 - **What did the older module do beyond a correction table?** The spec doesn't say, and the lab's source wasn't supplied. The module in legacy/ is written from the spec, and carries on with the table's nearest value.
 - **May a scan pass if some of its points have no limit?** It may here, since real limit lines have gaps between bands. Those points are counted in the report. A scan with no limit at any point can't pass.
+- **Should readings at one frequency be merged before peaks are picked?** They aren't here, and stay in the file's order. So in a file that holds several sweeps, that order can decide whether a reading beside them counts as a peak. The verdict and the worst margin don't depend on it.
 
 ## Rules that must always hold
 1. A scan never passes if any of its corrected readings is over the limit.

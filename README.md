@@ -48,14 +48,31 @@ The files are CSV, and a line that starts with # is a comment. A table begins wi
                  100,10              100,230,30,30
 
 ## What's proved
-These hold for any scan and tables, once they've been read.
+These hold for any scan and tables, once they've been read, in any run that doesn't crash.
+
+**Verdicts**
 - A scan never passes if a corrected reading is over any limit segment that covers it, or if it extends beyond a correction table. Otherwise it does pass, as long as some reading has a limit.
 - At a frequency shared by limit segments, the strictest applies.
-- The worst point is first in the peak list, and listed peaks keep the required spacing.
-- A level is taken from the rows on either side, and lies between them. The interpolation formula itself is only tested.
-- A table or a limit line that's declared linear is never blamed for its scale. A boundary is blamed only where two segments share the frequency.
+- A level is taken from the rows on either side, on the table's declared scale, and lies between them. At a row, it's that row's level. On a linear scale it's within 0.00051 dB of the straight line. The log formula is only tested.
 - `check` never calls the older module.
 
-**Checked on every run:** the shares of a changed margin add up exactly to the change from what the C module returned. If they don't, `compare` stops.
+**Peaks**
+- The worst point is first in the peak list, and listed peaks keep the required spacing.
+- Only peaks are listed, worst first, and a tie goes to the lower frequency.
+- A peak is left out only if one that ranks above it is listed too close by, or the list is full of such peaks.
 
-**Only tested:** the linear and log formulas, which peaks follow the worst one, how a change is divided among its causes, the list of lost passes, reading files, printing, exit codes, and the C module.
+**Changes**
+- The older module is asked about the same scan and tables. Each margin that differs from its answer is listed once, and no other is.
+- A changed margin is either withdrawn, for a reading beyond a table, or divided into shares. A table's or the slope's share is the difference that its declared scale makes. A boundary's is the drop from the looser limit to the stricter.
+- A table is blamed only between two rows on a log scale, and the slope only inside a sloped segment on a log scale. A boundary is blamed only where two segments share the frequency, and only for a loss.
+- A past pass is lost just if a reading is now over the limit or beyond a table. If any is over the limit, the change that's picked as the reason has the scan's worst margin.
+- `compare` never refuses an answer that follows the older module's known rules. That the C module follows them is only tested.
+
+**The command**
+- Every scan that's named is judged. A run that gives a report exits with 0 just if every scan passes (`check`) or no past pass is lost (`compare`), and otherwise with 1.
+- Each lost pass is handed to the summary that ends `compare`'s report. Wording it is only tested.
+- If a file is refused or a change can't be explained, no report is printed, and the exit code is neither 0 nor 1.
+
+**Checked on every run:** the shares of a changed margin add up exactly to the change from what the C module returned, and that module's verdict fits its margins. If not, `compare` stops. A log interpolation that fell outside its two rows would crash the program, and never give a level.
+
+**Only tested:** the log formula, reading options and files, the reports' text (including the name beside each share, and the counts), whether an error exits with 2 or 3, and the C module.
