@@ -245,6 +245,13 @@ fn run(command: Command) -> u8 {
 }
 
 fn main() -> u8 {
+  // A command line that's accepted is run, and that run decides the exit code.
+  claim cli.read<Command> called
+  claim after cli.read<Command> returned _ { run called }
+  claim before run(given) {
+    any cli.read<Command> returned parsed { identical(given, parsed) }
+  }
+
   claim every run returned exit_code { result == exit_code }
   claim if run failed _ { result >= 2 }
 
