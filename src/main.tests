@@ -209,6 +209,18 @@ test "bad input gives no verdict at all" with scenarios {
   })
 }
 
+test "a loud reading whose frequency is a spreadsheet's error doesn't leave a pass" with scenarios {
+  with_lab(() => {
+    // These are from a newer Excel, Google Sheets, a German Excel and a column that's too narrow.
+    for cell in ["#SPILL!", "#ERROR!", "#NV", "###", "#N/A "] {
+      write_file("export", "MHz,dBuV\n10,9\n{cell},90\n")
+      refused = run_command("check export {tables} --spacing 1MHz")
+      expect refused.exit_code == 2 and refused.stdout == ""
+      expect refused.stderr.starts_with("margins: export:3: ")
+    }
+  })
+}
+
 test "a second table is refused, since dropping a loss could pass a scan" with scenarios {
   with_lab(() => {
     for command in ["check quiet --spacing 1MHz", "compare quiet"] {
