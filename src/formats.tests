@@ -52,6 +52,49 @@ test "a spreadsheet's error in place of a frequency isn't taken for a comment" {
   expect read_scan("# {cell},90\n#Note\nMHz,dBuV\n30,1\n#40,90\n") == [point(30, 1)]
 }
 
+// Errors are spelled differently by each spreadsheet, version and language.
+const first_letters: List<Text> = ["N", "n", "Ü", "Д", "¡", "#"]
+const later_letters: List<Text> = ["A", "e", "Ó", "/", "_", "0", ".", "!", "?", "#"]
+
+fn made_up_error(first: u8, later: [u8]) -> Text {
+  rest = later.map(n => later_letters[Int(n) % later_letters.size])
+  "#{first_letters[Int(first) % first_letters.size]}{rest.join("")}"
+}
+
+test "a row of data is never skipped, whatever error stands for its first cell" (
+  first: u8,
+  later: List<u8>,
+  is_padded: Bool,
+  second: Level?,
+) {
+  error = made_up_error(first, later)
+
+  // The second cell is a number, or the error has spread to it.
+  row = "{error}{if is_padded { " , " } else { "," }}{second.map(n => "{n}") else error}"
+  expect read_scan("MHz,dBuV\n30,1\n{row}\n50,1") fails BadInput { line: 3, .. }
+  expect read_correction("scale,log\nMHz,dB\n{row}\n30,1\n50,1") fails BadInput { line: 3, .. }
+  expect read_limit("scale,log\nfrom_MHz,to_MHz,from_dB,to_dB\n1,2,3,3\n{row},0,0") fails BadInput {
+    line: 4,
+    ..,
+  }
+}
+
+test "an error that empties the rest of its row is refused too" {
+  row = each("#N/A", "#SPILL!", "#¿NOMBRE?") + each("", ",", ",,,")
+  expect read_scan("MHz,dBuV\n30,1\n{row}\n") fails BadInput { line: 3, .. }
+}
+
+test "comments among the rows are still skipped" {
+  comment =
+    each("#", "#,,", "#Note", "#Note, see above", "#Why not?", "# RBW,120", "#4e1,90", "####,")
+  expect read_scan("MHz,dBuV\n30,1\n{comment}\n50,1") == [point(30, 1), point(50, 1)]
+}
+
+test "an instrument's settings above the header are comments" {
+  expect read_scan("#RBW,120000\n#Points,1\nMHz,dBuV\n30,1") == [point(30, 1)]
+  expect read_correction("#Serial,7\nscale,log\n#Height,3\nMHz,dB\n30,1\n50,1").rows.size == 2
+}
+
 test "a table's frequencies have to rise" {
   end = each("30", "29")
   expect read_correction("scale,log\nMHz,dB\n30,1\n{end},2") fails BadInput { line: 4, .. }
