@@ -19,7 +19,7 @@
 ## Other rules
 - Frequencies are rounded to the nearest millihertz, and each level that's read or interpolated to the nearest 0.001 dB. A margin is exact from there, so it's within 0.004 dB of the unrounded one.
 - A frequency is from 0.001 Hz to 3000 GHz, and a level is from -1000 to 1000 dB. A file with any other value, such as an instrument's 9.91e37 for "no reading", is refused.
-- A row whose first cell is #N/A, #REF!, #VALUE!, #DIV/0!, #NUM!, #NAME? or #NULL! is a spreadsheet's error and not a comment, so its file is refused.
+- Below the header, a first cell that's # joined to one word is taken for a spreadsheet's error, and its file is refused, if it's #N/A, if it ends in ! or ?, or if the next cell is a number or starts with #. A row that's commented out, as in `#40,90`, is a comment, and so is any line with a space after the #.
 - A scan has to be in dBuV. Its readings may be in any order, and a repeated frequency keeps every reading.
 - A correction table has at least two rows, with rising frequencies. Its values are added to the reading, so an amplifier's gain is negative.
 - Limit segments include both ends, and may be in any order. Where they overlap, the stricter applies throughout, and the change counts as a boundary's.

@@ -39,7 +39,7 @@ A scan that isn't over the limit is INCOMPLETE, and not a PASS, if it goes beyon
 | 3 | The report couldn't be written, or a change couldn't be explained. |
 
 ## Files
-The files are CSV, and a line that starts with # is a comment. A table begins with the scale of its frequency axis, `log` or `linear`. A header may have Hz, kHz or GHz in place of MHz.
+The files are CSV, and a line that starts with # is a comment. Below the header, put a space after the #, since a row such as `#N/A,90` is refused as a spreadsheet's error. A table begins with the scale of its frequency axis, `log` or `linear`. A header may have Hz, kHz or GHz in place of MHz.
 
     A scan       Antenna or cable    A limit line
     MHz,dBuV     scale,log           scale,log

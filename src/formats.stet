@@ -55,7 +55,12 @@ pub fn read_limit(text: Str) -> LimitLine {
 }
 
 // A file that's being read. `line` is the number of the last line that was read.
-type Sheet { lines: List<Str>, reader: csv.LineReader, line: Size = 0 }
+type Sheet {
+  lines: List<Str>,
+  reader: csv.LineReader,
+  line: Size = 0,
+  is_past_header: Bool = false,
+}
 
 fn Sheet.new(text: Str) -> Sheet {
   Sheet {
@@ -70,8 +75,9 @@ fn Sheet.next_row(edit self) -> Row? {
   while @line < @lines.size {
     text = @lines[@line]
     @line += 1
-    (first_cell, _) = text.cut(',')
-    if is_spreadsheet_error(first_cell) { fail @error("\"{first_cell}\" is a spreadsheet's error") }
+    if @is_past_header and spreadsheet_error(text) is some(cell) {
+      fail @error("\"{cell}\" looks like a spreadsheet's error. For a comment, put a space after #")
+    }
 
     outcome = @reader.add_line(text)
     if outcome is :invalid(kind) { fail @error("{kind.message()}") }
@@ -87,9 +93,20 @@ fn Sheet.next_row(edit self) -> Row? {
   none
 }
 
-// A row that starts with one of these looks like a comment, but skipping it could pass a bad scan.
-fn is_spreadsheet_error(cell: Str) -> Bool {
-  cell is "#N/A" | "#REF!" | "#VALUE!" | "#DIV/0!" | "#NUM!" | "#NAME?" | "#NULL!"
+// Returns the line's first cell, if that's an error such as #N/A. Such a row looks like a comment,
+// but skipping it could pass a bad scan. Errors have different names in each spreadsheet and
+// language, so they're known by their shape, or by the data that follows them.
+fn spreadsheet_error(line: Str) -> Str? {
+  if not line.starts_with("#") { return none }
+  cell = line.cut(',').0.trim_end()
+  word = cell.trim_prefix("#")
+  is_commented_out_row = word.to_float() is not none
+  if word.is_empty() or word.has(' ') or word.has('\t') or is_commented_out_row { return none }
+
+  next_cell = (line.split(',').get(1) else "").trim()
+  is_error = word == "N/A" or word.ends_with("!") or word.ends_with("?")
+  has_data = next_cell.to_float() is not none or next_cell.starts_with("#")
+  if is_error or has_data { cell } else { none }
 }
 
 // There's no default, since a guess at the scale is what made the older module wrong.
@@ -106,6 +123,7 @@ fn Sheet.read_scale(edit self) -> Scale {
 // Returns the unit that the header has in place of the pattern's UNIT.
 fn Sheet.read_header(edit self, pattern: Str) -> Unit {
   if @next_row() is some(row) {
+    @is_past_header = true
     for unit in Unit.all {
       if row.cells.join(",") == pattern.replace("UNIT", unit.symbol) { return unit }
     }
