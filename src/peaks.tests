@@ -1,13 +1,17 @@
 import ./spectrum { Decibels, Megahertz }
 
-// Makes a scan with a point at 1 MHz, 2 MHz and so on.
-fn scan_with(margins: [Int?]) -> List<Judged?> {
-  List.filled_by(margins.size, i => margins[i].map(margin => Judged {
-    frequency: Megahertz(i + 1),
+fn judged_at(megahertz: Int, margin: Int) -> Judged {
+  Judged {
+    frequency: Megahertz(megahertz),
     level: Decibels(40 - margin),
     limit: 40,
     margin: Decibels(margin),
-  }))
+  }
+}
+
+// Makes a scan with a point at 1 MHz, 2 MHz and so on.
+fn scan_with(margins: [Int?]) -> List<Judged?> {
+  List.filled_by(margins.size, i => margins[i].map(margin => judged_at(i + 1, margin)))
 }
 
 fn listed(margins: [Int?], spacing: Frequency = 1, count: PeakCount = 6) -> List<Int> {
@@ -60,4 +64,21 @@ test "the list matches a slow model" (drawn: List<FewMargins?>, spacing: Few, co
   }
 
   expect listed(margins, Megahertz(spacing), count) == expected
+}
+
+// Each item has the margins that were found at one frequency. It's empty where no limit applies.
+test "only the worst reading at each frequency decides the peaks" (
+  drawn: List<List<FewMargins>>,
+  spacing: Few,
+  count: Few,
+) {
+  var points = List<Judged?>()
+  for i, margins in drawn {
+    if margins.is_empty() { points.push(none) }
+    for margin in margins { points.push(judged_at(i + 1, margin)) }
+  }
+
+  one_sweep = scan_with(drawn.map(margins => margins.min().map(n => Int(n))))
+  expect worst_peaks(points, Megahertz(spacing), count)
+    == worst_peaks(one_sweep, Megahertz(spacing), count)
 }
