@@ -5,7 +5,6 @@
 - **Which axis does a table's scale describe?** Here it's the frequency axis. Levels are always interpolated in dB.
 - **What did the older module do beyond a correction table?** The spec doesn't say, and the lab's source wasn't supplied. The module in legacy/ is written from the spec, and carries on with the table's nearest value.
 - **May a scan pass if some of its points have no limit?** It may here, since real limit lines have gaps between bands. Those points are counted in the report. A scan with no limit at any point can't pass.
-- **Should readings at one frequency be merged before peaks are picked?** They aren't here, and stay in the file's order. So in a file that holds several sweeps, that order can decide whether a reading beside them counts as a peak. The verdict and the worst margin don't depend on it.
 
 ## Rules that must always hold
 1. A scan never passes if any of its corrected readings is over the limit.
@@ -24,7 +23,7 @@
 - A correction table has at least two rows, with rising frequencies. Its values are added to the reading, so an amplifier's gain is negative.
 - Limit segments include both ends, and may be in any order. Where they overlap, the stricter applies throughout, and the change counts as a boundary's.
 - A reading beyond a correction table has no margin, so it's never a peak or the worst point. It stops a pass even where no limit applies.
-- A peak has a smaller margin than the readings on either side, and a flat top counts once. Peaks are taken worst first, skipping any that's closer than the spacing to one already listed. A tie goes to the lower frequency.
+- Peaks are picked from the worst reading at each frequency. A peak has a smaller margin than the frequencies on either side, and a flat top counts once. Peaks are taken worst first, skipping any that's closer than the spacing to one already listed. A tie goes to the lower frequency.
 - A past result is worked out again by running the older module on the same files. No saved verdicts are read.
 - A margin whose shares cancel exactly hasn't changed, and isn't listed.
 - If any file is refused, no report is printed, even for the other scans.

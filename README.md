@@ -58,7 +58,7 @@ These hold for any scan and tables, once they've been read, in any run that does
 
 **Peaks**
 - The worst point is first in the peak list, and listed peaks keep the required spacing.
-- Only peaks are listed, worst first, and a tie goes to the lower frequency.
+- Only peaks are listed, worst first, and a tie goes to the lower frequency. Where a frequency repeats, only its worst reading counts.
 - A peak is left out only if one that ranks above it is listed too close by, or the list is full of such peaks.
 
 **Changes**

@@ -49,6 +49,12 @@ spec fn is_peak_of(points: [Judged?], peak: Judged) -> Bool {
   }
 }
 
+spec fn is_worst_at_its_frequency(worst: Judged, points: [Judged?]) -> Bool {
+  points.has(worst) and every point in points {
+    if point is some(other) and other.frequency == worst.frequency { worst.margin <= other.margin }
+  }
+}
+
 // A peak may be left out only for a worse one that's listed too close to it, or if the list is full
 // of worse ones.
 spec fn is_crowded_out(peak: Judged, listed: [Judged], spacing: Frequency, count: Int) -> Bool {
@@ -81,16 +87,36 @@ pub fn worst_peaks(points: [Judged?], spacing: Frequency, count: PeakCount) -> L
 
   claim result.size <= count
 
-  // Only peaks are listed, worst first, and none is left out without a reason.
-  claim every peak in result { is_peak_of(points, peak) }
+  // Only peaks of the envelope are listed, worst first, and none is left out without a reason.
+  claim every peak in result { is_peak_of(envelope(points), peak) }
   claim is_ranked(result)
   claim every peak: Judged {
-    if is_peak_of(points, peak) {
+    if is_peak_of(envelope(points), peak) {
       result.has(peak) or is_crowded_out(peak, result, spacing, count)
     }
   }
 
-  space_out(find_peaks(points).sorted_by(peak => peak.margin), spacing, count)
+  space_out(find_peaks(envelope(points)).sorted_by(peak => peak.margin), spacing, count)
+}
+
+// Replaces each point with the worst one at its frequency. Otherwise, where a file holds several
+// sweeps, each reading of the loudest would stand out from the others as a peak.
+fn envelope(points: [Judged?]) -> List<Judged?> {
+  claim result.size == points.size
+  claim every i in 0..points.size { (result[i] is none) == (points[i] is none) }
+  claim every i in 0..points.size {
+    if points[i] is some(judged) and result[i] is some(worst) {
+      worst.frequency == judged.frequency and is_worst_at_its_frequency(worst, points)
+    }
+  }
+
+  var worst_at = Map<Frequency, Judged>()
+  for point in points {
+    judged = point else continue
+    if is_worse(judged, worst_at.get(judged.frequency)) { worst_at[judged.frequency] = judged }
+  }
+
+  points.map(point => worst_at.get((try point).frequency))
 }
 
 fn is_worse(a: Judged?, b: Judged?) -> Bool {
