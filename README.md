@@ -70,9 +70,9 @@ These hold for any scan and tables, once they've been read, in any run that does
 
 **The command**
 - Every scan that's named is judged. A run that gives a report exits with 0 just if every scan passes (`check`) or no past pass is lost (`compare`), and otherwise with 1.
-- Each lost pass is handed to the summary that ends `compare`'s report. Wording it is only tested.
+- Each scan's verdict, with its peaks or its changes, is handed to its report, unless you ask for `--summary`. Each lost pass is handed to the summary that ends `compare`'s output.
 - If a file is refused or a change can't be explained, no report is printed, and the exit code is neither 0 nor 1.
 
 **Checked on every run:** the shares of a changed margin add up exactly to the change from what the C module returned, and that module's verdict fits its margins. If not, `compare` stops. A log interpolation that fell outside its two rows would crash the program, and never give a level.
 
-**Only tested:** the log formula, reading options and files, the reports' text (including the name beside each share, and the counts), whether an error exits with 2 or 3, and the C module.
+**Only tested:** the log formula, reading options and files, wording the reports and joining them (including the order of the rows, the name beside each share, and the counts), whether an error exits with 2 or 3, and the C module.

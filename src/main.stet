@@ -123,6 +123,17 @@ fn check_scans(scans: [cli.File], options: CheckOptions) -> Outcome {
       and count == options.peaks
   }
 
+  // Every scan gets a report, which is written from its own verdict and peaks.
+  claim before reports.check_report(_, _, _, reported, listed) {
+    last Setup.assess returned assessed
+      and assessed == reported
+      and last peaks.worst_peaks(points, _, _) returned picked
+      and points == assessed.points
+      and picked == listed
+  }
+
+  claim after Setup.assess returned assessed { reports.check_report(assessed: assessed) called }
+
   // One scan that doesn't pass is never hidden by the others.
   claim if succeeds {
     result.is_clear == every Setup.assess returned assessed { assessed.verdict == :passed }
@@ -166,6 +177,11 @@ fn compare_scans(scans: [cli.File], options: CompareOptions) -> Outcome {
         identical(file, scan) and changes.compare(readings: readings) returned _
       }
     }
+  }
+
+  // Unless only the summary is wanted, every scan gets a report of its changes.
+  claim after changes.compare returned comparison {
+    options.summary or reports.compare_report(comparison: comparison) called
   }
 
   // The summary gets a report of every lost pass, and of no other scan.
