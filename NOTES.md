@@ -4,7 +4,9 @@
 - **Does a level exactly on the limit pass?** It does here, since emission standards say "shall not exceed".
 - **Which axis does a table's scale describe?** Here it's the frequency axis. Levels are always interpolated in dB.
 - **What did the older module do beyond a correction table?** The spec doesn't say, and the lab's source wasn't supplied. The module in legacy/ is written from the spec, and carries on with the table's nearest value.
-- **May a scan pass if some of its points have no limit?** It may here, since real limit lines have gaps between bands. Those points are counted in the report. A scan with no limit at any point can't pass.
+- **May a scan pass if some of its points have no limit?** It may here, since real limit lines have gaps between bands. Those points are counted in the report. A scan with no limit at any point can't pass. But a mistyped end, such as 230 followed by 231 MHz, lets any level between them pass, and `--summary` doesn't show the count. The alternative is to make a scan INCOMPLETE unless the limit line declares the gap.
+- **Must a scan cover the whole limit line?** It needn't here, since labs scan a band at a time. So a file that was cut short, even inside its last number, passes on what's left, and only the report's count and span show it. The alternative is an option that gives the span to cover.
+- **Are readings that are far apart still neighbors?** They are here, which suits a sweep. But in a list of final measurements, such as -5, -2 and -1 dB at 100, 400 and 800 MHz, only the first is a peak, though all three are counted as over the limit. The alternative is to treat readings as separate once they're the spacing apart, which would list the flanks of an emission in a coarse sweep.
 
 ## Rules that must always hold
 1. A scan never passes if any of its corrected readings is over the limit.
