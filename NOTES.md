@@ -16,6 +16,7 @@
 5. The worst point always appears in the peak list.
 6. Listed peaks keep the required spacing.
 7. Every changed margin is explained in full by a correction table, a slope or a boundary.
+8. Declaring a gap never removes or loosens a segment's limit.
 
 ## Other rules
 - Frequencies are rounded to the nearest millihertz, and each level that's read or interpolated to the nearest 0.001 dB. A margin is exact from there, so it's within 0.004 dB of the unrounded one.
@@ -24,6 +25,7 @@
 - A scan has to be in dBuV. Its readings may be in any order, and a repeated frequency keeps every reading.
 - A correction table has at least two rows, with rising frequencies. Its values are added to the reading, so an amplifier's gain is negative.
 - Limit segments include both ends, and may be in any order. Where they overlap, the stricter applies throughout, and the change counts as a boundary's.
+- A declared gap's `none` is in lower case, and its frequencies follow the rules for a segment's. A row with only one `none` is refused. The older module isn't given the declared gaps, and they never count as a boundary.
 - A reading beyond a correction table has no margin, so it's never a peak or the worst point. It stops a pass even where no limit applies.
 - Peaks are picked from the worst reading at each frequency. A peak has a smaller margin than the frequencies on either side, and a flat top counts once. Peaks are taken worst first, skipping any that's closer than the spacing to one already listed. A tie goes to the lower frequency.
 - A past result is worked out again by running the older module on the same files. No saved verdicts are read.

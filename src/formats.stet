@@ -2,7 +2,7 @@
 import csv
 import ./corrections { Correction }
 import ./limits { LimitLine }
-import ./spectrum { Frequency, Level, Point, Scale, Segment }
+import ./spectrum { Band, Frequency, Level, Point, Scale, Segment }
 import ./units { Unit }
 
 pub data BadInput { line: Int, problem: Text }
@@ -46,12 +46,19 @@ pub fn read_correction(text: Str) -> Correction {
 }
 
 pub fn read_limit(text: Str) -> LimitLine {
-  var sheet = Sheet.new(text), segments = List<Segment>()
+  var sheet = Sheet.new(text), segments = List<Segment>(), declared_gaps = List<Band>()
   scale = sheet.read_scale()
   unit = sheet.read_header("from_UNIT,to_UNIT,from_dB,to_dB")
-  while sheet.next_row() is some(row) { segments.push(row.segment(unit)) }
+  while sheet.next_row() is some(row) {
+    if row.cells is [low, high, "none", "none"] {
+      declared_gaps.push(row.gap(low, high, unit))
+    } else {
+      segments.push(row.segment(unit))
+    }
+  }
+
   if segments.is_empty() { fail sheet.error("a limit line needs at least one segment") }
-  LimitLine { scale, segments }
+  LimitLine { scale, segments, declared_gaps }
 }
 
 // A file that's being read. `line` is the number of the last line that was read.
@@ -143,6 +150,7 @@ fn Row.point(self, unit: Unit) -> Point {
 
 fn Row.segment(self, unit: Unit) -> Segment {
   [low, high, first, last] = @cells else fail @error("expected two frequencies and two levels")
+  if first == "none" or last == "none" { fail @error("a gap needs none for both of its levels") }
   from = Point { frequency: @frequency(low, unit), level: @level(first) }
   to = Point { frequency: @frequency(high, unit), level: @level(last) }
   if to.frequency <= from.frequency {
@@ -150,6 +158,13 @@ fn Row.segment(self, unit: Unit) -> Segment {
   }
 
   Segment { from, to }
+}
+
+fn Row.gap(self, low: Str, high: Str, unit: Unit) -> Band {
+  from = @frequency(low, unit)
+  to = @frequency(high, unit)
+  if to <= from { fail @error("a gap must end above its starting frequency") }
+  Band { from, to }
 }
 
 fn Row.frequency(self, cell: Str, unit: Unit) -> Frequency {

@@ -1,4 +1,4 @@
-import ./helpers { flat, point }
+import ./helpers { band, flat, point }
 import ./spectrum { Decibels, Megahertz }
 
 test "a scan is sorted, and keeps both readings at a repeated frequency" {
@@ -101,6 +101,34 @@ test "a table's frequencies have to rise" {
   expect read_limit("scale,log\nfrom_MHz,to_MHz,from_dB,to_dB\n30,{end},1,1") fails BadInput {
     line: 3,
     ..,
+  }
+}
+
+const limit_heading = "scale,log\nfrom_MHz,to_MHz,from_dB,to_dB\n"
+
+test "none for both levels declares a gap" {
+  limit = read_limit("{limit_heading}30,230,40,40\n230,231, none ,\"none\",,\n")
+  expect limit.segments == [flat(30, 230, 40)] and limit.declared_gaps == [band(230, 231)]
+}
+
+test "a row with only one none is refused" {
+  expect read_limit(
+    "{limit_heading}30,230,40,40\n230,231,{each("none,47", "40,none")}"
+  ) fails BadInput { line: 4, problem: "a gap needs none for both of its levels" }
+}
+
+test "a gap follows the rules for any row" {
+  frequencies = each("230,230", "231,230", "0,30", "230,3000001", "230,none", "230", "230,231,232")
+  expect read_limit("{limit_heading}30,230,40,40\n{frequencies},none,none") fails BadInput {
+    line: 4,
+    ..,
+  }
+}
+
+test "a limit line that's all gaps is refused" {
+  expect read_limit("{limit_heading}30,230,none,none\n230,1000,none,none") fails BadInput {
+    line: 4,
+    problem: "a limit line needs at least one segment",
   }
 }
 

@@ -1,7 +1,9 @@
 // Short ways to write test data.
-import ./spectrum { Frequency, Level, Point, Segment }
+import ./spectrum { Band, Frequency, Level, Point, Segment }
 
 pub fn point(frequency: Frequency, level: Level) -> Point { Point { frequency, level } }
+
+pub fn band(from: Frequency, to: Frequency) -> Band { Band { from, to } }
 
 pub fn flat(from: Frequency, to: Frequency, level: Level) -> Segment {
   Segment { from: point(from, level), to: point(to, level) }

@@ -1,8 +1,9 @@
 // The level that a device's noise mustn't exceed, at each frequency.
-import ./spectrum { Frequency, Level, Scale, Segment }
+import ./spectrum { Band, Frequency, Level, Scale, Segment }
 
-// The segments can be in any order, and may touch, overlap or leave gaps.
-pub data LimitLine { scale: Scale, segments: List<Segment> }
+// The segments can be in any order, and may touch, overlap or leave gaps. A declared gap sets no
+// limit and lifts none.
+pub data LimitLine { scale: Scale, segments: List<Segment>, declared_gaps: List<Band> = [] }
 
 // Returns none where no limit applies.
 pub fn LimitLine.at(self, frequency: Frequency) -> Level? {

@@ -250,3 +250,64 @@ test "a report that's lost isn't a pass" with scenarios {
     expect process.wait_for_exit(1m) == 3
   })
 }
+
+const limit_heading = "scale,log\nfrom_MHz,to_MHz,from_dB,to_dB\n"
+
+// The tables add 0 dB, and the limit is a flat 40.
+fn with_plain_lab(scene: fn()) {
+  zero = "scale,log\nMHz,dB\n1,0\n2000,0\n"
+  scenarios.run(
+    main,
+    autostart: false,
+    files: [("antenna", zero), ("cable", zero), ("limit", "{limit_heading}30,1000,40,40\n")],
+    scene,
+  )
+}
+
+test "a reading in a declared gap is counted, and doesn't stop a pass" with scenarios {
+  with_plain_lab(() => {
+    write_file("limit", "{limit_heading}30,230,40,40\n230,231,none,none\n231,1000,47,47\n")
+    write_file("scan", "MHz,dBuV\n230,39\n230.5,90\n400,35\n")
+    expect run_command("check scan {tables} --spacing 5MHz") == CommandResult {
+      stdout: """
+        scan: PASS
+          3 readings from 230 to 400 MHz
+          1 reading where no limit applies
+          peak MHz   level   limit   margin
+               230  39.000  40.000   +1.000
+               400  35.000  47.000  +12.000
+
+        """,
+    }
+  })
+}
+
+test "a declared gap lifts no limit that it overlaps, and no boundary is blamed" with scenarios {
+  with_plain_lab(() => {
+    write_file("limit", "{limit_heading}200,300,none,none\n30,230,40,40\n231,1000,47,47\n")
+    write_file("scan", "MHz,dBuV\n220,41\n230,39\n230.5,90\n231,46\n")
+    expect run_command("compare scan {tables}") == CommandResult {
+      stdout: """
+        scan: was FAIL, now FAIL
+          4 readings from 220 to 231 MHz
+          1 reading over the limit
+          1 reading where no limit applies
+          0 margins changed
+
+        Past passes that no longer hold: 0 of 0
+
+        """,
+    }
+  })
+}
+
+test "half of a declared gap gives no verdict" with scenarios {
+  with_plain_lab(() => {
+    write_file("limit", "{limit_heading}30,230,40,40\n230,231,none,47\n231,1000,47,47\n")
+    write_file("scan", "MHz,dBuV\n100,30\n")
+    expect run_command("check scan {tables} --spacing 5MHz") == CommandResult {
+      exit_code: 2,
+      stderr: "margins: limit:4: a gap needs none for both of its levels\n",
+    }
+  })
+}

@@ -13,6 +13,8 @@ pub type Margin = Decibels where -4000 <= it <= 4000
 
 pub data Point { frequency: Frequency, level: Level }
 
+pub data Band { from: Frequency, to: Frequency } where from < to
+
 // A stretch of a line, which includes both of its ends.
 pub data Segment { from: Point, to: Point } where from.frequency < to.frequency
 
