@@ -311,3 +311,29 @@ test "half of a declared gap gives no verdict" with scenarios {
     }
   })
 }
+
+test "a mistyped end of a limit segment gives no verdict, from either command" with scenarios {
+  with_plain_lab(() => {
+    write_file("limit", "{limit_heading}30,230,40,40\n231,1000,47,47\n")
+    write_file("scan", "MHz,dBuV\n100,30\n230.5,90\n400,35\n")
+    for command in ["check scan --spacing 5MHz", "compare scan", "compare scan --summary"] {
+      expect run_command("{command} {tables}") == CommandResult {
+        exit_code: 2,
+        stderr: "margins: limit:4: no row covers the gap from 230 to 231 MHz. If it's meant, declare it with the row 230,231,none,none\n",
+      }
+    }
+  })
+}
+
+test "a gap with no reading in it is refused too, and the row to add is in the file's unit"
+    with scenarios {
+  with_plain_lab(() => {
+    rows = "500000,1000000,47,47\n30000,300500,40,40\n100000,200000,38,38\n"
+    write_file("limit", "scale,log\nfrom_kHz,to_kHz,from_dB,to_dB\n{rows}")
+    write_file("scan", "MHz,dBuV\n100,30\n600,35\n")
+    expect run_command("compare scan {tables}") == CommandResult {
+      exit_code: 2,
+      stderr: "margins: limit:5: no row covers the gap from 300.5 to 500 MHz. If it's meant, declare it with the row 300500,500000,none,none\n",
+    }
+  })
+}
