@@ -5,7 +5,7 @@ fn lab() -> Setup {
   Setup {
     antenna: Correction { scale: :log, rows: [point(30, 9.9), point(2000, 9.9)] },
     cable: Correction { scale: :linear, rows: [point(1, 1.1), point(900, 1.1)] },
-    limit: LimitLine { scale: :log, segments: [flat(40, 230, 30), flat(230, 1000, 37)] },
+    limit: LimitLine(:log, [flat(40, 230, 30), flat(230, 1000, 37)]),
   }
 }
 

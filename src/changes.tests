@@ -1,5 +1,5 @@
 // These tests call the real C module, except where they set its answer.
-import ./helpers { flat, point }
+import ./helpers { band, flat, point }
 import ./spectrum { Level, Megahertz, Scale, Segment }
 
 // 20 MHz is a third of the way from 10 to 40 MHz on a linear scale, and halfway on a log one.
@@ -8,7 +8,7 @@ fn lab(antenna: Scale = :linear, cable: Scale = :linear, limit: Scale = :linear)
   Setup {
     antenna: Correction { scale: antenna, rows: [point(10, 0), point(40, 6), point(90, 6)] },
     cable: Correction { scale: cable, rows: [point(10, 3), point(40, 0), point(80, 0)] },
-    limit: LimitLine { scale: limit, segments: [slope, flat(40, 100, 47)] },
+    limit: LimitLine(limit, [slope, flat(40, 100, 47)]),
   }
 }
 
@@ -108,10 +108,12 @@ test "every change in a made-up scan is explained" (
   pitch: Pitch,
   level: Level,
 ) {
+  // This declares whatever gaps the segments leave.
+  everywhere = band(Megahertz.units(pitch), Megahertz.units(25 * pitch))
   setup = Setup {
     antenna: antenna.build(pitch),
     cable: cable.build(pitch),
-    limit: LimitLine { scale, segments: segments.map(segment => segment.build(pitch)) },
+    limit: LimitLine(scale, segments.map(segment => segment.build(pitch)), [everywhere]),
   }
 
   readings = List.filled_by(25, i => point(Megahertz.units((i + 1) * pitch), level))

@@ -58,7 +58,7 @@ pub fn read_limit(text: Str) -> LimitLine {
   }
 
   if segments.is_empty() { fail sheet.error("a limit line needs at least one segment") }
-  LimitLine { scale, segments, declared_gaps }
+  LimitLine(scale, segments, declared_gaps)
 }
 
 // A file that's being read. `line` is the number of the last line that was read.

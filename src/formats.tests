@@ -12,16 +12,12 @@ test "tables keep their declared scale" {
     == Correction { scale, rows: [point(1000, 24), point(2000, 27.5)] }
   expect read_limit(
     "scale,{scale.name}\nfrom_MHz,to_MHz,from_dB,to_dB\n0.15,0.5,66,56\n0.5,5,56,56"
-  )
-    == LimitLine {
-      scale,
-      segments: [Segment { from: point(0.15, 66), to: point(0.5, 56) }, flat(0.5, 5, 56)],
-    }
+  ) == LimitLine(scale, [Segment { from: point(0.15, 66), to: point(0.5, 56) }, flat(0.5, 5, 56)])
 }
 
 test "comments and a spreadsheet's habits are accepted" {
   text = "\u{feff}# A 3\" loop\r\nscale,log,,\r\n,,,\r\n\r\nfrom_MHz,to_MHz,from_dB,to_dB\r\n\"1\", 2 ,3,3\r\n"
-  expect read_limit(text) == LimitLine { scale: :log, segments: [flat(1, 2, 3)] }
+  expect read_limit(text) == LimitLine(:log, [flat(1, 2, 3)])
 }
 
 test "a table has to declare its scale" {
@@ -220,7 +216,49 @@ test "a limit line keeps every segment, in any order and however they overlap" (
     written.push(Segment { from: point(in_unit(start, unit), first), to })
   }
 
-  expect read_limit(text) == LimitLine { scale, segments: written }
+  // The last row declares whatever gaps the segments leave.
+  expect read_limit("{text}1,18,none,none")
+    == LimitLine(scale, written, [band(in_unit(1, unit), in_unit(18, unit))])
+}
+
+type Width = Int where 1 <= it <= 3
+
+fn problem_with_limit(text: Str) -> Text {
+  _ = read_limit(text) catch e { return e.problem }
+  "it was accepted"
+}
+
+// Each row has a start, a width, and whether it's a declared gap.
+test "a limit file is refused for its lowest gap, until each is declared as the message says" (
+  drawn: List<(Step, Width, Bool)>,
+  unit: Unit,
+) {
+  var text = "scale,log\nfrom_{unit.symbol},to_{unit.symbol},from_dB,to_dB\n6,7,0,0\n"
+
+  // There's a character for each step from 0, which is # if a row covers it.
+  var picture = copy "......#.....".bytes
+  for (start, width, is_gap) in drawn {
+    text.add("{start},{start + width},{if is_gap { "none,none" } else { "0,0" }}\n")
+    for step in start..start + width { picture[step] = '#' }
+  }
+
+  while picture.find_bytes("#.") is some(last) and picture[last + 1..].find('#') is some(width) {
+    (from, to) = (last + 1, last + 1 + width)
+    ends =
+      "{units.in_megahertz(in_unit(from, unit))} to {units.in_megahertz(in_unit(to, unit))} MHz"
+    row = "{from},{to},none,none"
+    problem = problem_with_limit(text)
+    expect problem.contains(" {ends}") and problem.ends_with(" {row}")
+
+    text.add("{row}\n")
+    for step in from..to { picture[step] = '#' }
+  }
+
+  expect read_limit(text).segments.size == 1 + drawn.count(((_, _, is_gap)) => not is_gap)
+}
+
+test "a gap is refused even if it's too narrow to hold a reading" {
+  expect read_limit("{limit_heading}30,230,40,40\n230.000000001,1000,47,47") fails BadInput { .. }
 }
 
 test "long tables are read to their ends" {

@@ -1,9 +1,46 @@
 // The level that a device's noise mustn't exceed, at each frequency.
 import ./spectrum { Band, Frequency, Level, Scale, Segment }
 
-// The segments can be in any order, and may touch, overlap or leave gaps. A declared gap sets no
+// The segments and the declared gaps can be in any order, and may overlap. A declared gap sets no
 // limit and lifts none.
-pub data LimitLine { scale: Scale, segments: List<Segment>, declared_gaps: List<Band> = [] }
+pub type LimitLine {
+  pub readonly scale: Scale,
+  pub readonly segments: List<Segment>,
+  pub readonly declared_gaps: List<Band>,
+}
+  // The line has no gap that isn't declared.
+  claim is_unbroken(rows_of(@segments, @declared_gaps))
+
+// The band of each segment, and of each declared gap.
+spec fn rows_of(segments: [Segment], declared_gaps: [Band]) -> [Band] {
+  segments.map(segment => Band { from: segment.from.frequency, to: segment.to.frequency })
+    + declared_gaps
+}
+
+// There are rows on both sides, but none covers what's just above `frequency`. That's so even in a
+// gap that's too narrow to hold a reading.
+spec fn is_broken_above(rows: [Band], frequency: Frequency) -> Bool {
+  any row in rows { row.from <= frequency }
+    and any row in rows { frequency < row.to }
+    and not any row in rows { row.from <= frequency < row.to }
+}
+
+spec fn is_unbroken(rows: [Band]) -> Bool {
+  every frequency: Frequency { not is_broken_above(rows, frequency) }
+}
+
+pub fn LimitLine.new(
+  scale: Scale,
+  take segments: List<Segment>,
+  take declared_gaps: List<Band> = [],
+) -> LimitLine {
+  // Declaring a gap never removes or changes a segment.
+  claim if succeeds {
+    result.scale == scale and result.segments == segments and result.declared_gaps == declared_gaps
+  }
+
+  LimitLine { scale, segments, declared_gaps }
+}
 
 // Returns none where no limit applies.
 pub fn LimitLine.at(self, frequency: Frequency) -> Level? {
@@ -27,6 +64,13 @@ pub fn LimitLine.at(self, frequency: Frequency) -> Level? {
   claim every segment in @segments {
     (frequency != segment.from.frequency or result is some(start) and start <= segment.from.level)
       and (frequency != segment.to.frequency or result is some(end) and end <= segment.to.level)
+  }
+
+  // A reading escapes the limit only in a declared gap, or below or above the whole line.
+  claim if result is none {
+    any gap in @declared_gaps { gap.from <= frequency <= gap.to }
+      or every segment in @segments { frequency < segment.from.frequency }
+      or every segment in @segments { frequency > segment.to.frequency }
   }
 
   var strictest: Level? = none

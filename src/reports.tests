@@ -13,10 +13,7 @@ fn lab() -> Setup {
       scale: :log,
       rows: [point(5, 3), point(10, 3), point(40, 0), point(80, 0)],
     },
-    limit: LimitLine {
-      scale: :log,
-      segments: [flat(4, 10, 52), slope, flat(20, 21, 45.75), flat(40, 100, 47)],
-    },
+    limit: LimitLine(:log, [flat(4, 10, 52), slope, flat(20, 21, 45.75), flat(40, 100, 47)]),
   }
 }
 
