@@ -47,7 +47,7 @@ The files are CSV, and a line that starts with # is a comment. Below the header,
     60,22.5      30,18               30,100,45,30
                  100,10              100,230,30,30
 
-A limit row with `none` for both levels, such as `230,231,none,none`, declares a gap. It sets no limit and lifts none, so a segment that it touches or overlaps still applies. A limit line needs at least one row that has levels.
+A limit line's rows may be in any order, but from its lowest frequency to its highest they have to meet or overlap, or the file is refused. Where a gap is meant, declare it with `none` for both levels, as in `230,231,none,none`. It sets no limit and lifts none, so a segment that it touches or overlaps still applies. A limit line needs at least one row that has levels.
 
 ## What's proved
 These hold for any scan and tables, once they've been read, in any run that doesn't crash.

@@ -58,7 +58,16 @@ pub fn read_limit(text: Str) -> LimitLine {
   }
 
   if segments.is_empty() { fail sheet.error("a limit line needs at least one segment") }
-  LimitLine(scale, segments, declared_gaps)
+  LimitLine(scale, segments, declared_gaps) catch gap {
+    fail sheet.error(describe_gap(gap.band, unit))
+  }
+}
+
+// The row to add is in the file's own unit, so that it can be pasted in.
+fn describe_gap(gap: Band, unit: Unit) -> Text {
+  span = "{units.in_megahertz(gap.from)} to {units.in_megahertz(gap.to)} MHz"
+  row = "{units.write_frequency(gap.from, unit)},{units.write_frequency(gap.to, unit)},none,none"
+  "no row covers the gap from {span}. If it's meant, declare it with the row {row}"
 }
 
 // A file that's being read. `line` is the number of the last line that was read.

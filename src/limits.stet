@@ -29,6 +29,18 @@ spec fn is_unbroken(rows: [Band]) -> Bool {
   every frequency: Frequency { not is_broken_above(rows, frequency) }
 }
 
+// It runs from one row's end to another's start, with no row in between and no gap below.
+spec fn is_lowest_gap(gap: Band, rows: [Band]) -> Bool {
+  any row in rows { row.to == gap.from }
+    and any row in rows { row.from == gap.to }
+    and every row in rows { row.to <= gap.from or gap.to <= row.from }
+    and every frequency: Frequency {
+      if is_broken_above(rows, frequency) { gap.from <= frequency }
+    }
+}
+
+pub data UndeclaredGap { band: Band }
+
 pub fn LimitLine.new(
   scale: Scale,
   take segments: List<Segment>,
@@ -39,7 +51,33 @@ pub fn LimitLine.new(
     result.scale == scale and result.segments == segments and result.declared_gaps == declared_gaps
   }
 
+  // A line is refused only for a gap, and the lowest is named.
+  claim if fails UndeclaredGap(gap) { is_lowest_gap(gap.band, rows_of(segments, declared_gaps)) }
+
+  bands = segments.map(segment => Band { from: segment.from.frequency, to: segment.to.frequency })
+  if lowest_gap(bands + declared_gaps) is some(band) { fail UndeclaredGap { band } }
   LimitLine { scale, segments, declared_gaps }
+}
+
+fn lowest_gap(rows: [Band]) -> Band? {
+  claim if result is none { is_unbroken(rows) }
+  claim if result is some(gap) { is_lowest_gap(gap, rows) }
+
+  sorted = rows.sorted_by(row => row.from)
+  var reached = (try sorted.first()).to
+  for at, row in sorted {
+    // The rows so far reach just this far, and there's no gap below it.
+    invariant any earlier in rows { earlier.to == reached }
+    invariant every i in 0..at { sorted[i].to <= reached }
+    invariant every frequency: Frequency {
+      if frequency < reached { not is_broken_above(rows, frequency) }
+    }
+
+    if row.from > reached { return Band { from: reached, to: row.from } }
+    reached = max(reached, row.to)
+  }
+
+  none
 }
 
 // Returns none where no limit applies.

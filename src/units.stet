@@ -41,6 +41,17 @@ pub fn read_with_unit(text: Str) -> Frequency? {
   none
 }
 
+pub fn write_frequency(frequency: Frequency, unit: Unit) -> Text {
+  text = match unit {
+    :hertz => Hertz.units(frequency.units).text()
+    :kilohertz => Kilohertz.units(frequency.units).text()
+    :megahertz => frequency.text()
+    :gigahertz => Gigahertz.units(frequency.units).text()
+  }
+
+  text.without_trailing_zeros()
+}
+
 pub fn in_megahertz(frequency: Frequency) -> Text { frequency.text().without_trailing_zeros() }
 
 pub fn signed(decibels: Decibels) -> Text {

@@ -32,3 +32,7 @@ test "what's written reads back" (frequency: Frequency, level: Level) {
 
 expect in_megahertz(230) == "230" and in_megahertz(0.15) == "0.15"
 expect [signed(1.5), signed(0), signed(-0.001)] == ["+1.500", "0.000", "-0.001"]
+
+test "a frequency reads back exactly from any unit" (frequency: Frequency, unit: Unit) {
+  expect read_frequency(write_frequency(frequency, unit), unit) == frequency
+}
