@@ -337,3 +337,62 @@ test "a gap with no reading in it is refused too, and the row to add is in the f
     }
   })
 }
+
+test "each failure in a list of final measurements is a peak" with scenarios {
+  with_plain_lab(() => {
+    write_file("scan", "MHz,dBuV\n100,45\n400,42\n800,41\n")
+    expect run_command("check scan {tables} --spacing 5MHz") == CommandResult {
+      exit_code: 1,
+      stdout: """
+        scan: FAIL
+          3 readings from 100 to 800 MHz
+          3 readings over the limit
+          peak MHz   level   limit  margin
+               100  45.000  40.000  -5.000
+               400  42.000  40.000  -2.000
+               800  41.000  40.000  -1.000
+
+        """,
+    }
+  })
+}
+
+test "readings are neighbors just under the spacing, and not at it" with scenarios {
+  with_plain_lab(() => {
+    slope = "100,45\n104.999,44\n109.999,43\n112,41\n"
+    write_file("scan", "MHz,dBuV\n{slope}200,38\n205,38\n300,37\n304,37\n308,37\n")
+    expect run_command("check scan {tables} --spacing 5MHz") == CommandResult {
+      exit_code: 1,
+      stdout: """
+        scan: FAIL
+          9 readings from 100 to 308 MHz
+          4 readings over the limit
+          peak MHz   level   limit  margin
+               100  45.000  40.000  -5.000
+           109.999  43.000  40.000  -3.000
+               200  38.000  40.000  +2.000
+               205  38.000  40.000  +2.000
+               300  37.000  40.000  +3.000
+
+        """,
+    }
+  })
+}
+
+test "an emission that's swept in steps under the spacing is one peak" with scenarios {
+  with_plain_lab(() => {
+    loud = "100,41\n104,43\n108,45\n112,44\n116,42\n120,41\n"
+    write_file("scan", "MHz,dBuV\n{loud}100,10\n108,10\n116,10\n")
+    expect run_command("check scan {tables} --spacing 5MHz") == CommandResult {
+      exit_code: 1,
+      stdout: """
+        scan: FAIL
+          9 readings from 100 to 120 MHz
+          6 readings over the limit
+          peak MHz   level   limit  margin
+               108  45.000  40.000  -5.000
+
+        """,
+    }
+  })
+}
