@@ -63,6 +63,13 @@ spec fn is_crowded_out(peak: Judged, listed: [Judged], spacing: Frequency, count
   } or (listed.size == count and every other in listed { outranks(other, peak) })
 }
 
+// No other point that has a margin is closer to `peak`, which is the one at `at`, than the spacing.
+spec fn stands_alone(points: [Judged?], at: Int, peak: Judged, spacing: Frequency) -> Bool {
+  every i in 0..points.size {
+    if i != at and points[i] is some(other) { are_apart(other, peak, spacing) }
+  }
+}
+
 spec fn is_ranked(peaks: [Judged]) -> Bool {
   every j in 0..peaks.size {
     every i in 0..j { outranks(peaks[i], peaks[j]) }
@@ -86,6 +93,15 @@ pub fn worst_peaks(points: [Judged?], spacing: Frequency, count: PeakCount) -> L
   }
 
   claim result.size <= count
+
+  // A reading that stands alone is listed, unless the list is full of peaks that are at least as
+  // bad.
+  claim every at in 0..points.size {
+    if points[at] is some(lone) and stands_alone(points, at, lone, spacing) {
+      result.has(lone)
+        or (result.size == count and every peak in result { peak.margin <= lone.margin })
+    }
+  }
 
   // Only peaks of the envelope are listed, worst first, and none is left out without a reason.
   claim every peak in result { is_peak_of(envelope(points), peak) }

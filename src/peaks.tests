@@ -53,17 +53,32 @@ fn is_peak(margins: [Int?], at: Int) -> Bool {
   (left else 99) > margin and (right else 99) > margin
 }
 
-test "the list matches a slow model" (drawn: List<FewMargins?>, spacing: Few, count: Few) {
-  margins: List<Int?> = drawn.map(margin => margin.map(n => Int(n)))
+// Each point has its step from the one before, and its margin.
+test "the list matches a slow model" (drawn: List<(Few, FewMargins?)>, spacing: Few, count: Few) {
+  var points = List<Judged?>(), margins = List<Int?>(), frequencies = List<Int>(), megahertz = 0
+  for (step, margin) in drawn {
+    // In the model, the scan ends at each step that's as wide as the spacing.
+    if step >= spacing {
+      margins.push(none)
+      frequencies.push(megahertz)
+    }
+
+    megahertz += step
+    margins.push(margin.map(n => Int(n)))
+    frequencies.push(megahertz)
+    points.push(margin.map(n => judged_at(megahertz, n)))
+  }
+
   var left = List.filled_by(margins.size, i => i).filter(i => is_peak(margins, i))
   var expected = List<Int>()
   while expected.size < count {
     worst = left.min_by(i => (margins[i] else 99, i)) else break
-    expected.push(worst + 1)
-    left = left.filter(i => (i - worst).abs() >= spacing)
+    expected.push(frequencies[worst])
+    left = left.filter(i => (frequencies[i] - frequencies[worst]).abs() >= spacing)
   }
 
-  expect listed(margins, Megahertz(spacing), count) == expected
+  peaks = worst_peaks(points, Megahertz(spacing), count)
+  expect peaks.map(peak => peak.frequency.to_int(:down)) == expected
 }
 
 // Each item has the margins that were found at one frequency. It's empty where no limit applies.
