@@ -6,7 +6,6 @@
 - **What did the older module do beyond a correction table?** The spec doesn't say, and the lab's source wasn't supplied. The module in legacy/ is written from the spec, and carries on with the table's nearest value.
 - **May a scan pass if some of its points have no limit?** It may here, since real limit lines have gaps between bands. Those points are counted in the report. A scan with no limit at any point can't pass.
 - **Must a scan cover the whole limit line?** It needn't here, since labs scan a band at a time. So a file that was cut short, even inside its last number, passes on what's left, and only the report's count and span show it. The alternative is an option that gives the span to cover.
-- **Are readings that are far apart still neighbors?** They are here, which suits a sweep. But in a list of final measurements, such as -5, -2 and -1 dB at 100, 400 and 800 MHz, only the first is a peak, though all three are counted as over the limit. The alternative is to treat readings as separate once they're the spacing apart, which would list the flanks of an emission in a coarse sweep.
 
 ## Rules that must always hold
 1. A scan never passes if any of its corrected readings is over the limit.
@@ -18,6 +17,7 @@
 7. Every changed margin is explained in full by a correction table, a slope or a boundary.
 8. Declaring a gap never removes or loosens a segment's limit.
 9. No scan is judged against a limit line that has a gap which its file doesn't declare.
+10. A reading that has a margin, and no other reading closer to it than the spacing, is always listed as a peak, unless the list is full of peaks that are at least as bad.
 
 ## Other rules
 - Frequencies are rounded to the nearest millihertz, and each level that's read or interpolated to the nearest 0.001 dB. A margin is exact from there, so it's within 0.004 dB of the unrounded one.
@@ -29,7 +29,7 @@
 - A declared gap's `none` is in lower case, and its frequencies follow the rules for a segment's. A row with only one `none` is refused. The older module isn't given the declared gaps, and they never count as a boundary.
 - A limit file is refused for an undeclared gap of any width, once its frequencies are rounded, even beside a declared gap at either end of the line. The message has the file's last line number, the lowest gap's ends in MHz, and the row to add in the file's own unit.
 - A reading beyond a correction table has no margin, so it's never a peak or the worst point. It stops a pass even where no limit applies.
-- Peaks are picked from the worst reading at each frequency. A peak has a smaller margin than the frequencies on either side, and a flat top counts once. Peaks are taken worst first, skipping any that's closer than the spacing to one already listed. A tie goes to the lower frequency.
+- Peaks are picked from the worst reading at each frequency. A peak has a smaller margin than its neighbors, and a flat top counts once. A step as wide as the spacing is like an end of the scan, so equal margins across it are two peaks. Peaks are taken worst first, skipping any that's closer than the spacing to one already listed. A tie goes to the lower frequency.
 - A past result is worked out again by running the older module on the same files. No saved verdicts are read.
 - A margin whose shares cancel exactly hasn't changed, and isn't listed.
 - If any file is refused, no report is printed, even for the other scans.

@@ -15,6 +15,12 @@ Build it with `stet build`, which needs a C compiler. That writes tmp/main, and 
       peak MHz   level   limit   margin
            230  32.629  30.000   -2.629
            900  24.659  37.000  +12.341
+           200  17.350  30.000  +12.650
+           100  16.850  30.000  +13.150
+           450  22.710  37.000  +14.290
+            30  26.500  45.000  +18.500
+
+Successive frequencies are neighbors only if they're closer together than `--spacing`, so each reading in a list of final measurements can be a peak. For a sweep, set the spacing wider than the sweep's step, or the flanks of an emission will be listed too.
 
 A scan that isn't over the limit is INCOMPLETE, and not a PASS, if it goes beyond a correction table or has no limit anywhere.
 

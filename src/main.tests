@@ -53,13 +53,14 @@ test "six peaks are listed, unless --peaks says otherwise" with scenarios {
 
 test "a quieter second sweep doesn't hide an emission that's over the limit" with scenarios {
   with_lab(() => {
-    // There's a broad emission at 300 MHz, and a narrow one at 800 MHz.
+    // There's a broad emission at 300 MHz, and a narrow one at 800 MHz. The reading at 600 MHz
+    // stands alone, and is under the limit.
     loud = "200,30\n250,35\n300,40\n350,35\n400,30\n600,0\n800,20\n"
     quiet = "200,10\n250,15\n300,20\n350,15\n400,10\n600,-20\n800,0\n"
     for sweeps in [loud, loud + quiet, quiet + loud] {
       write_file("sweeps", "MHz,dBuV\n{sweeps}")
-      report = run_command("check sweeps {tables} --spacing 1MHz --peaks 3").stdout
-      expect report.lines()[4..].map(line => line.trim().cut(' ').0).join(" ") == "300 800"
+      report = run_command("check sweeps {tables} --spacing 60MHz --peaks 3").stdout
+      expect report.lines()[4..].map(line => line.trim().cut(' ').0).join(" ") == "300 800 600"
     }
   })
 }

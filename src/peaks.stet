@@ -30,22 +30,39 @@ spec fn is_below(points: [Judged?], at: Int, peak: Judged) -> Bool {
   }
 }
 
-// The points from `start` up to `end` begin with `peak`, all have its margin, and follow a rise.
-spec fn is_top(points: [Judged?], start: Int, end: Int, peak: Judged) -> Bool {
+// The step up to the point at `at` is as wide as the spacing, so it's as if the scan ended there.
+spec fn is_cut_before(points: [Judged?], at: Int, spacing: Frequency) -> Bool {
+  0 < at < points.size
+    and points[at - 1] is some(a)
+    and points[at] is some(b)
+    and are_apart(a, b, spacing)
+}
+
+// The points from `start` up to `end` begin with `peak`, all have its margin, have no cut among
+// them, and follow a rise or a cut.
+spec fn is_top(points: [Judged?], start: Int, end: Int, peak: Judged, spacing: Frequency) -> Bool {
   0 <= start < end <= points.size
     and points[start] == peak
-    and is_below(points, start - 1, peak)
+    and (is_below(points, start - 1, peak) or is_cut_before(points, start, spacing))
     and every i in start..end { points[i] is some(other) and other.margin == peak.margin }
+    and every i in start + 1..end { not is_cut_before(points, i, spacing) }
 }
 
-// It's a top that's followed by a fall.
-spec fn is_peak_at(points: [Judged?], start: Int, end: Int, peak: Judged) -> Bool {
-  is_top(points, start, end, peak) and is_below(points, end, peak)
+// It's a top that's followed by a fall or a cut.
+spec fn is_peak_at(
+  points: [Judged?],
+  start: Int,
+  end: Int,
+  peak: Judged,
+  spacing: Frequency,
+) -> Bool {
+  is_top(points, start, end, peak, spacing)
+    and (is_below(points, end, peak) or is_cut_before(points, end, spacing))
 }
 
-spec fn is_peak_of(points: [Judged?], peak: Judged) -> Bool {
+spec fn is_peak_of(points: [Judged?], peak: Judged, spacing: Frequency) -> Bool {
   any start in 0..points.size {
-    any end in 0..=points.size { is_peak_at(points, start, end, peak) }
+    any end in 0..=points.size { is_peak_at(points, start, end, peak, spacing) }
   }
 }
 
@@ -104,15 +121,43 @@ pub fn worst_peaks(points: [Judged?], spacing: Frequency, count: PeakCount) -> L
   }
 
   // Only peaks of the envelope are listed, worst first, and none is left out without a reason.
-  claim every peak in result { is_peak_of(envelope(points), peak) }
+  claim every peak in result { is_peak_of(envelope(points), peak, spacing) }
   claim is_ranked(result)
   claim every peak: Judged {
-    if is_peak_of(envelope(points), peak) {
+    if is_peak_of(envelope(points), peak, spacing) {
       result.has(peak) or is_crowded_out(peak, result, spacing, count)
     }
   }
 
-  space_out(find_peaks(envelope(points)).sorted_by(peak => peak.margin), spacing, count)
+  worst = envelope(points)
+
+  // A reading that stands alone is a peak by itself.
+  prove every at in 0..points.size {
+    if points[at] is some(lone) and stands_alone(points, at, lone, spacing) {
+      is_peak_at(worst, at, at + 1, lone, spacing) and is_peak_of(worst, lone, spacing)
+    }
+  }
+
+  ranked = find_peaks(worst, spacing).sorted_by(peak => peak.margin)
+  prove is_ranked(ranked)
+  prove every peak in ranked { points.has(peak) }
+
+  // No other peak is close enough to crowd it out.
+  prove every at in 0..points.size {
+    if points[at] is some(lone) and stands_alone(points, at, lone, spacing) {
+      ranked.has(lone) and every peak in ranked { peak == lone or are_apart(peak, lone, spacing) }
+    }
+  }
+
+  listed = space_out(ranked, spacing, count)
+  prove every at in 0..points.size {
+    if points[at] is some(lone) and stands_alone(points, at, lone, spacing) {
+      (listed.has(lone) or is_crowded_out(lone, listed, spacing, count))
+        and every peak in listed { peak == lone or are_apart(peak, lone, spacing) }
+    }
+  }
+
+  listed
 }
 
 // Replaces each point with the worst one at its frequency. Otherwise, where a file holds several
@@ -141,9 +186,13 @@ fn is_worse(a: Judged?, b: Judged?) -> Bool {
   judged.margin < other.margin
 }
 
-// A peak is worse than the points on either side, so the flanks of a broad emission don't count.
-// A flat top counts once, at its first point.
-fn find_peaks(points: [Judged?]) -> List<Judged> {
+fn are_neighbors(a: Judged?, b: Judged?, spacing: Frequency) -> Bool {
+  a is some(lower) and b is some(higher) and (higher.frequency - lower.frequency).abs() < spacing
+}
+
+// A peak is worse than its neighbors, so the flanks of a broad emission don't count. A flat top
+// counts once, at its first point.
+fn find_peaks(points: [Judged?], spacing: Frequency) -> List<Judged> {
   claim every peak in result { points.has(peak) }
   claim every point in points {
     if point is some(judged) {
@@ -151,9 +200,9 @@ fn find_peaks(points: [Judged?]) -> List<Judged> {
     }
   }
 
-  claim every peak in result { is_peak_of(points, peak) }
+  claim every peak in result { is_peak_of(points, peak, spacing) }
   claim every peak: Judged {
-    if is_peak_of(points, peak) { result.has(peak) }
+    if is_peak_of(points, peak, spacing) { result.has(peak) }
   }
 
   claim if are_in_order(points) {
@@ -168,17 +217,19 @@ fn find_peaks(points: [Judged?]) -> List<Judged> {
     invariant previous == if at == 0 { none } else { points[at - 1] }
 
     // `top` is a top that reaches this point, and all that's been found is a peak.
-    invariant if top is some(peak) { is_top(points, top_start, at, peak) }
-    invariant every peak in peaks { is_peak_of(points, peak) }
+    invariant if top is some(peak) { is_top(points, top_start, at, peak, spacing) }
+    invariant every peak in peaks { is_peak_of(points, peak, spacing) }
 
     // No top that reaches this point has been missed, and nor has a peak that ended earlier.
     invariant every start in 0..at {
-      if points[start] is some(peak) and is_top(points, start, at, peak) { top == peak }
+      if points[start] is some(peak) and is_top(points, start, at, peak, spacing) { top == peak }
     }
 
     invariant every start in 0..at {
       every end in 0..at {
-        if points[start] is some(peak) and is_peak_at(points, start, end, peak) { peaks.has(peak) }
+        if points[start] is some(peak) and is_peak_at(points, start, end, peak, spacing) {
+          peaks.has(peak)
+        }
       }
     }
 
@@ -191,7 +242,12 @@ fn find_peaks(points: [Judged?]) -> List<Judged> {
       }
     }
 
-    if is_worse(point, previous) {
+    if not are_neighbors(previous, point, spacing) {
+      // It's as if the scan ended, and began again here.
+      if top is some(peak) { peaks.push(peak) }
+      top = point
+      spec top_start = at
+    } else if is_worse(point, previous) {
       top = point
       spec top_start = at
     } else if is_worse(previous, point) and top is some(peak) {
@@ -202,7 +258,7 @@ fn find_peaks(points: [Judged?]) -> List<Judged> {
     previous = point
   }
 
-  prove if top is some(peak) { is_peak_at(points, top_start, points.size, peak) }
+  prove if top is some(peak) { is_peak_at(points, top_start, points.size, peak, spacing) }
   if top is some(peak) { peaks.push(peak) }
   peaks
 }

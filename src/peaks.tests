@@ -14,7 +14,8 @@ fn scan_with(margins: [Int?]) -> List<Judged?> {
   List.filled_by(margins.size, i => margins[i].map(margin => judged_at(i + 1, margin)))
 }
 
-fn listed(margins: [Int?], spacing: Frequency = 1, count: PeakCount = 6) -> List<Int> {
+// The default spacing is wider than the scan's step, and too narrow to crowd out a peak.
+fn listed(margins: [Int?], spacing: Frequency = 1.5, count: PeakCount = 6) -> List<Int> {
   worst_peaks(scan_with(margins), spacing, count).map(peak => peak.frequency.to_int(:down))
 }
 
@@ -26,6 +27,11 @@ test "peaks are listed worst first, and a tie goes to the lower frequency" {
 test "a broad emission is one peak, even with a flat top or a ledge" {
   expect listed([9, 5, 5, 1, 1, 1, 4, 4, 9]) == [4]
   expect listed([2, 2, 2]) == [1]
+}
+
+test "a sweep whose steps are as wide as the spacing lists its flanks" {
+  expect listed([9, 5, 1, 1, 4], spacing: 1) == [3, 4, 5, 2, 1]
+  expect listed([9, 5, 1, 1, 4], spacing: 1.000_000_001) == [3]
 }
 
 test "peaks may be exactly the spacing apart, and no closer" {

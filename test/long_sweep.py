@@ -11,6 +11,7 @@ TOLERANCE = 0.0015001
 # A share is the difference of two of them.
 SHARE_TOLERANCE = 0.0010001
 SPACING = 5_000_000
+STEP = 5000
 
 rng = random.Random(1)
 antenna = [(f, round(rng.uniform(8, 25), 2)) for f in range(30_000_000, 1_000_000_001, 9_700_000)]
@@ -20,7 +21,7 @@ limit = [
     ((100_000_000, 33), (230_000_000, 30)),
     ((230_000_000, 37), (1_000_000_000, 37)),
 ]
-scan = [(f, round(rng.gauss(0, 3), 2)) for f in range(30_000_000, 1_000_000_001, 5000)]
+scan = [(f, round(rng.gauss(0, 3), 2)) for f in range(30_000_000, 1_000_000_001, STEP)]
 
 
 def write(name, heading, rows):
@@ -84,6 +85,12 @@ assert abs(float(peaks[0][3]) - min(new.values())) <= TOLERANCE
 assert all(abs(float(peak[3]) - new[hertz(peak[0])]) <= TOLERANCE for peak in peaks)
 listed = sorted(hertz(peak[0]) for peak in peaks)
 assert all(b - a >= SPACING for a, b in zip(listed, listed[1:]))
+
+# With the spacing at the sweep's step, every reading stands alone, so the worst are listed.
+code, peaks = run("check", "scan", "--spacing", f"{STEP}Hz", "--peaks", "5000")
+assert code == 1
+for peak, expected in zip(peaks, sorted(new.values())[:5000], strict=True):
+    assert abs(float(peak[3]) - expected) <= TOLERANCE, peak
 
 code, changes = run("compare", "scan")
 assert code == 0

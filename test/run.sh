@@ -26,6 +26,21 @@ expect_exit 1 check scans/*.csv --spacing 5MHz
 for device in charger drill monitor router; do expect_line "scans/$device.csv: FAIL"; done
 expect_line 'scans/lamp.csv: INCOMPLETE'
 
+# This is the report that README.md shows.
+expect_exit 1 check scans/router.csv --spacing 5MHz
+diff - out <<'END'
+scans/router.csv: FAIL
+  8 readings from 30 to 900 MHz
+  1 reading over the limit
+  peak MHz   level   limit   margin
+       230  32.629  30.000   -2.629
+       900  24.659  37.000  +12.341
+       200  17.350  30.000  +12.650
+       100  16.850  30.000  +13.150
+       450  22.710  37.000  +14.290
+        30  26.500  45.000  +18.500
+END
+
 expect_exit 2 check missing.csv --spacing 5MHz
 
 expect_exit 0 compare scans/kettle.csv scans/drill.csv
