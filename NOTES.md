@@ -1,11 +1,7 @@
 # Notes
 
 ## Open questions
-- **Does a level exactly on the limit pass?** It does here, since emission standards say "shall not exceed".
-- **Which axis does a table's scale describe?** Here it's the frequency axis. Levels are always interpolated in dB.
-- **What did the older module do beyond a correction table?** The spec doesn't say, and the lab's source wasn't supplied. The module in legacy/ is written from the spec, and carries on with the table's nearest value.
-- **May a scan pass if some of its points have no limit?** It may here, since real limit lines have gaps between bands. Those points are counted in the report. A scan with no limit at any point can't pass.
-- **Must a scan cover the whole limit line?** It needn't here, since labs scan a band at a time. So a file that was cut short, even inside its last number, passes on what's left, and only the report's count and span show it. The alternative is an option that gives the span to cover.
+None.
 
 ## Rules that must always hold
 1. A scan never passes if any of its corrected readings is over the limit.
@@ -20,6 +16,9 @@
 10. A reading that has a margin, and no other reading closer to it than the spacing, is always listed as a peak, unless the list is full of peaks that are at least as bad.
 
 ## Other rules
+- A level exactly on the limit passes.
+- Levels are always interpolated in dB, whichever scale a table declares for its frequency axis.
+- Beyond a correction table, the older module carries on with the table's nearest value. The module in legacy/ is written from the spec, since the lab's source wasn't supplied.
 - Frequencies are rounded to the nearest millihertz, and each level that's read or interpolated to the nearest 0.001 dB. A margin is exact from there, so it's within 0.004 dB of the unrounded one.
 - A frequency is from 0.001 Hz to 3000 GHz, and a level is from -1000 to 1000 dB. A file with any other value, such as an instrument's 9.91e37 for "no reading", is refused.
 - Below the header, a first cell that's # joined to one word is taken for a spreadsheet's error, and its file is refused, if it's #N/A, if it ends in ! or ?, or if the next cell is a number or starts with #. A row that's commented out, as in `#40,90`, is a comment, and so is any line with a space after the #.

@@ -22,7 +22,7 @@ Build it with `stet build`, which needs a C compiler. That writes tmp/main, and 
 
 Successive frequencies are neighbors only if they're closer together than `--spacing`, so each reading in a list of final measurements can be a peak. For a sweep, set the spacing wider than the sweep's step, or the flanks of an emission will be listed too.
 
-A scan that isn't over the limit is INCOMPLETE, and not a PASS, if it goes beyond a correction table or has no limit anywhere.
+A scan that isn't over the limit is INCOMPLETE, and not a PASS, if it goes beyond a correction table or has no limit anywhere. Readings below or above the whole limit line, or in a declared gap, are counted and don't stop a pass. A scan needn't cover the whole limit line, so its PASS speaks only for the readings in its file.
 
 **`compare`** also runs the older module, which is in legacy/. It lists each changed margin, with the shares that come from the antenna table, the cable table, the limit's slope and a boundary. Then it lists the lost passes, and `--summary` prints only those.
 
@@ -58,6 +58,11 @@ A limit line's rows may be in any order, but from its lowest frequency to its hi
 ## What's proved
 These hold for any scan and tables, once they've been read, in any run that doesn't crash.
 
+**Limit lines**
+- No scan is judged against a limit line with a gap that isn't declared, however narrow. So a reading has no limit only in a declared gap, or below or above the whole line.
+- A line is refused for a gap only if it has one, and the lowest is picked for the message.
+- Declaring a gap never removes or loosens a segment's limit. Telling a file's gap rows from its segments is only tested.
+
 **Verdicts**
 - A scan never passes if a corrected reading is over any limit segment that covers it, or if it extends beyond a correction table. Otherwise it does pass, as long as some reading has a limit.
 - At a frequency shared by limit segments, the strictest applies.
@@ -68,6 +73,7 @@ These hold for any scan and tables, once they've been read, in any run that does
 - The worst point is first in the peak list, and listed peaks keep the required spacing.
 - Only peaks are listed, worst first, and a tie goes to the lower frequency. Where a frequency repeats, only its worst reading counts.
 - A peak is left out only if one that ranks above it is listed too close by, or the list is full of such peaks.
+- A reading that has a margin, and no other reading closer to it than the spacing, is always listed, unless the list is full of peaks that are at least as bad.
 
 **Changes**
 - The older module is asked about the same scan and tables. Each margin that differs from its answer is listed once, and no other is.
