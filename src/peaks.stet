@@ -130,29 +130,15 @@ pub fn worst_peaks(points: [Judged?], spacing: Frequency, count: PeakCount) -> L
   }
 
   worst = envelope(points)
-
-  // A reading that stands alone is a peak by itself.
-  prove every at in 0..points.size {
-    if points[at] is some(lone) and stands_alone(points, at, lone, spacing) {
-      is_peak_at(worst, at, at + 1, lone, spacing) and is_peak_of(worst, lone, spacing)
-    }
-  }
-
   ranked = find_peaks(worst, spacing).sorted_by(peak => peak.margin)
-  prove is_ranked(ranked)
-  prove every peak in ranked { points.has(peak) }
-
-  // No other peak is close enough to crowd it out.
-  prove every at in 0..points.size {
-    if points[at] is some(lone) and stands_alone(points, at, lone, spacing) {
-      ranked.has(lone) and every peak in ranked { peak == lone or are_apart(peak, lone, spacing) }
-    }
-  }
-
   listed = space_out(ranked, spacing, count)
+
+  // A reading that stands alone is a peak by itself, and no other is close enough to crowd it out.
   prove every at in 0..points.size {
     if points[at] is some(lone) and stands_alone(points, at, lone, spacing) {
-      (listed.has(lone) or is_crowded_out(lone, listed, spacing, count))
+      is_peak_at(worst, at, at + 1, lone, spacing)
+        and is_peak_of(worst, lone, spacing)
+        and (listed.has(lone) or is_crowded_out(lone, listed, spacing, count))
         and every peak in listed { peak == lone or are_apart(peak, lone, spacing) }
     }
   }
@@ -216,8 +202,10 @@ fn find_peaks(points: [Judged?], spacing: Frequency) -> List<Judged> {
   for at, point in points {
     invariant previous == if at == 0 { none } else { points[at - 1] }
 
-    // `top` is a top that reaches this point, and all that's been found is a peak.
+    // `top` is a top that reaches this point.
     invariant if top is some(peak) { is_top(points, top_start, at, peak, spacing) }
+
+    // All that's been found is a peak.
     invariant every peak in peaks { is_peak_of(points, peak, spacing) }
 
     // No top that reaches this point has been missed, and nor has a peak that ended earlier.
@@ -258,7 +246,6 @@ fn find_peaks(points: [Judged?], spacing: Frequency) -> List<Judged> {
     previous = point
   }
 
-  prove if top is some(peak) { is_peak_at(points, top_start, points.size, peak, spacing) }
   if top is some(peak) { peaks.push(peak) }
   peaks
 }
