@@ -1,25 +1,27 @@
 # Notes
 
 ## Open questions
-None.
+- If a plan's row names a table twice, and the sweep outruns it, should the report have one note or two? It has two, since a table that's named twice counts twice.
 
 ## Rules that must always hold
 1. A scan never passes if any of its corrected readings is over the limit.
 2. At a frequency shared by two limit segments, the stricter limit applies.
 3. A scan that extends beyond a correction table can never pass.
 4. Each table is interpolated on the scale that it declares.
-5. The worst point always appears in the peak list.
-6. Listed peaks keep the required spacing.
+5. The worst point always appears in the peak list. A whole test's worst point is listed first.
+6. Listed peaks keep the required spacing, whichever sweeps they come from.
 7. Every changed margin is explained in full by a correction table, a slope or a boundary.
 8. Declaring a gap never removes or loosens a segment's limit.
 9. No scan is judged against a limit line that has a gap which its file doesn't declare.
-10. A reading that has a margin, and no other reading closer to it than the spacing, is always listed as a peak, unless the list is full of peaks that are at least as bad.
+10. A reading that has a margin, and no other reading closer to it than the spacing, is always listed as a peak, unless the list is full of peaks that are at least as bad. In a whole test, the other readings are those of every sweep.
+11. A test never passes if any group has a hole, or if any reading is over the limit or beyond one of its own sweep's tables.
+12. Reordering a plan's rows, or a row's tables, never changes a verdict, a margin or a hole.
 
 ## Other rules
 - A level exactly on the limit passes.
 - Levels are always interpolated in dB, whichever scale a table declares for its frequency axis.
 - Beyond a correction table, the older module carries on with the table's nearest value. The module in legacy/ is written from the spec, since the lab's source wasn't supplied.
-- Frequencies are rounded to the nearest millihertz, and each level that's read or interpolated to the nearest 0.001 dB. A margin is exact from there, so it's within 0.004 dB of the unrounded one.
+- Frequencies are rounded to the nearest millihertz, and each level that's read or interpolated to the nearest 0.001 dB. A margin is exact from there, so it's within 0.004 dB of the unrounded one with two tables, and 0.01 dB with eight.
 - A frequency is from 0.001 Hz to 3000 GHz, and a level is from -1000 to 1000 dB. A file with any other value, such as an instrument's 9.91e37 for "no reading", is refused.
 - Below the header, a first cell that's # joined to one word is taken for a spreadsheet's error, and its file is refused, if it's #N/A, if it ends in ! or ?, or if the next cell is a number or starts with #. A row that's commented out, as in `#40,90`, is a comment, and so is any line with a space after the #.
 - A scan has to be in dBuV. Its readings may be in any order, and a repeated frequency keeps every reading.
@@ -32,4 +34,9 @@ None.
 - A past result is worked out again by running the older module on the same files. No saved verdicts are read.
 - A margin whose shares cancel exactly hasn't changed, and isn't listed.
 - If any file is refused, no report is printed, even for the other scans.
-- An option can't be given twice, so the losses of several cables have to be added into one table.
+- An option can't be given twice, so for `check` and `compare` the losses of several cables have to be added into one table.
+- A plan's cells are trimmed, and names are then compared exactly, so `Vertical` and `vertical` are two groups. A row whose group starts with # is a comment, or a spreadsheet's error by the rule above.
+- A plan is refused if it has no sweeps, an empty cell before a filled one, a row with no table or more than eight, a scan that an earlier row named, or a file name that starts with / or has an empty, `.` or `..` part. The whole plan is checked before any file that it names is read.
+- A link in a test's folder is followed only if it stays inside that folder.
+- A reading at either end of a band is within it. One that has no margin fills no hole.
+- A test's peaks are found within each sweep, and only then dropped for spacing or count. A tie goes to the lower frequency, and then to the earlier row.
