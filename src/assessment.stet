@@ -3,7 +3,31 @@ import ./corrections { Correction }
 import ./limits { LimitLine }
 import ./spectrum { Decibels, Frequency, Level, Margin, Point }
 
-pub data Setup { antenna: Correction, cable: Correction, limit: LimitLine }
+pub const max_tables = 8
+
+// A correction table, under the name that reports give it.
+pub data Table { name: Text, correction: Correction }
+pub type Tables = List<Table> where 1 <= it.size <= max_tables
+
+pub data Setup { tables: Tables, limit: LimitLine }
+
+// An antenna's table and then a cable's, which is all that the older module can take.
+pub type BasicSetup = Setup where it.tables.size == 2
+
+pub fn basic_setup(
+  take antenna: Correction,
+  take cable: Correction,
+  take limit: LimitLine,
+) -> BasicSetup {
+  tables: Tables = [
+    Table { name: "antenna", correction: antenna },
+    Table { name: "cable", correction: cable },
+  ]
+  Setup { tables, limit }
+}
+
+pub fn BasicSetup.antenna(self) -> read Correction { @tables[0].correction }
+pub fn BasicSetup.cable(self) -> read Correction { @tables[1].correction }
 
 // A reading with its corrections added, beside its limit.
 pub data Judged { frequency: Frequency, level: Decibels, limit: Level, margin: Margin }
@@ -17,13 +41,22 @@ pub table Verdict | label: Str {
 // There's a point for each reading, which is none if the reading can't be judged.
 pub data Assessment { verdict: Verdict, points: List<Judged?> }
 
-pub fn Setup.can_correct(self, frequency: Frequency) -> Bool {
-  claim result
-    == (max(@antenna.lowest(), @cable.lowest())
-      <= frequency
-      <= min(@antenna.highest(), @cable.highest()))
+pub spec fn is_calibrated(tables: [Table], frequency: Frequency) -> Bool {
+  every entry in tables {
+    entry.correction.rows[0].frequency <= frequency
+      and frequency <= entry.correction.rows[entry.correction.rows.size - 1].frequency
+  }
+}
 
-  @antenna.covers(frequency) and @cable.covers(frequency)
+// The reading plus every table's level, in thousandths of a dB.
+pub spec fn corrected(tables: [Table], reading: Point) -> Int {
+  reading.level.units + tables.sum(entry => (entry.correction.at(reading.frequency) else 0).units)
+}
+
+pub fn Setup.can_correct(self, frequency: Frequency) -> Bool {
+  claim result == is_calibrated(@tables, frequency)
+
+  @tables.all(entry => entry.correction.covers(frequency))
 }
 
 // Returns none beyond a correction table, and where no limit applies.
@@ -32,18 +65,18 @@ pub fn Setup.judge(self, reading: Point) -> Judged? {
     == (@can_correct(reading.frequency) and @limit.at(reading.frequency) is not none)
   claim if result is some(judged) {
     judged.frequency == reading.frequency
-      and @antenna.at(reading.frequency) is some(factor)
-      and @cable.at(reading.frequency) is some(loss)
-      and judged.level == reading.level + factor + loss
+      and judged.level.units == corrected(@tables, reading)
       and @limit.at(reading.frequency) == judged.limit
       and judged.margin == judged.limit - judged.level
   }
 
+  // Callers' proofs need to know that the limit was worked out.
+  claim if @can_correct(reading.frequency) { @limit.at(reading.frequency) returns _ }
+
   frequency = reading.frequency
-  antenna = try @antenna.at(frequency)
-  cable = try @cable.at(frequency)
+  var level: Decibels = reading.level
+  for entry in @tables { level += try entry.correction.at(frequency) }
   limit = try @limit.at(frequency)
-  level = reading.level + antenna + cable
   Judged { frequency, level, limit, margin: limit - level }
 }
 
@@ -55,12 +88,7 @@ pub fn Setup.assess(self, readings: [Point]) -> Assessment {
 
   // A scan that extends beyond a correction table can never pass.
   claim if result.verdict == :passed {
-    every reading in readings {
-      @antenna.rows[0].frequency <= reading.frequency
-        and reading.frequency <= @antenna.rows[@antenna.rows.size - 1].frequency
-        and @cable.rows[0].frequency <= reading.frequency
-        and reading.frequency <= @cable.rows[@cable.rows.size - 1].frequency
-    }
+    every reading in readings { is_calibrated(@tables, reading.frequency) }
   }
 
   // A scan that passes exceeds no segment of the limit line.
@@ -68,9 +96,7 @@ pub fn Setup.assess(self, readings: [Point]) -> Assessment {
     every reading in readings {
       every segment in @limit.segments {
         if segment.from.frequency <= reading.frequency <= segment.to.frequency {
-          @antenna.at(reading.frequency) is some(factor)
-            and @cable.at(reading.frequency) is some(loss)
-            and reading.level + factor + loss <= segment.level_at(reading.frequency, @limit.scale)
+          corrected(@tables, reading) <= segment.level_at(reading.frequency, @limit.scale).units
         }
       }
     }
@@ -98,4 +124,24 @@ pub fn Setup.assess(self, readings: [Point]) -> Assessment {
   }
 
   Assessment { verdict, points }
+}
+
+// The order of the tables changes no margin and no verdict.
+pub proof fn table_order_is_ignored(a: Setup, b: Setup, readings: [Point]) {
+  require is_permutation(a.tables, b.tables), a.limit == b.limit
+  claim if a.assess(readings) returns first and b.assess(readings) returns second {
+    first == second
+  }
+
+  prove every reading in readings {
+    a.can_correct(reading.frequency) == b.can_correct(reading.frequency)
+      and corrected(a.tables, reading) == corrected(b.tables, reading)
+  }
+
+  if a.assess(readings) returns first and b.assess(readings) returns second {
+    prove first.points == second.points
+    prove readings.all(reading => a.can_correct(reading.frequency))
+      == readings.all(reading => b.can_correct(reading.frequency))
+    prove first.verdict == second.verdict
+  }
 }

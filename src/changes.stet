@@ -1,5 +1,5 @@
 // Compares the older module's margins with today's, and attributes each change to its causes.
-import ./assessment { Assessment, Setup }
+import ./assessment { Assessment, BasicSetup }
 import ./corrections { Correction }
 import ./legacy { Legacy, OldResult }
 import ./limits { LimitLine }
@@ -51,13 +51,13 @@ pub fn Comparison.worst_excess(self) -> Change? {
   if worst.effect is :moved(least, _) and least < 0 { worst } else { none }
 }
 
-pub fn compare(setup: Setup, readings: [Point]) -> Comparison {
+pub fn compare(setup: BasicSetup, readings: [Point]) -> Comparison {
   // The older module is asked once, about this very scan and these tables.
   claim Legacy.compare.calls.size == 1
   claim before Legacy.compare(scan, antenna, cable, limit) {
     scan == readings
-      and antenna == setup.antenna.rows
-      and cable == setup.cable.rows
+      and antenna == setup.antenna().rows
+      and cable == setup.cable().rows
       and limit == setup.limit.segments
   }
 
@@ -94,7 +94,7 @@ pub fn compare(setup: Setup, readings: [Point]) -> Comparison {
     any Legacy.compare returned past { not follows_old_rules(past, setup, readings) }
   }
 
-  past = Legacy.compare(readings, setup.antenna.rows, setup.cable.rows, setup.limit.segments)
+  past = Legacy.compare(readings, setup.antenna().rows, setup.cable().rows, setup.limit.segments)
   if past.margins.size != readings.size { fail Unexplained.verdict }
   was_clear = past.margins.any(margin => margin is not none)
     and not past.margins.any(margin => margin is some(was) and was < 0)
@@ -131,7 +131,7 @@ pub fn compare(setup: Setup, readings: [Point]) -> Comparison {
 spec fn lists_changes_before(
   end: Int,
   changes: [Change],
-  setup: Setup,
+  setup: BasicSetup,
   readings: [Point],
   old_margins: [Margin?],
 ) -> Bool {
@@ -141,7 +141,7 @@ spec fn lists_changes_before(
   }
 }
 
-spec fn follows_old_rules(past: OldResult, setup: Setup, readings: [Point]) -> Bool {
+spec fn follows_old_rules(past: OldResult, setup: BasicSetup, readings: [Point]) -> Bool {
   past.margins.size == readings.size
     and every i, reading in readings { is_old_margin(past.margins[i], setup, reading) }
     and past.passed
@@ -152,7 +152,7 @@ spec fn follows_old_rules(past: OldResult, setup: Setup, readings: [Point]) -> B
 
 // The older module reads everything linearly, and takes the looser limit. Beyond a table, it may
 // give any margin.
-spec fn is_old_margin(margin: Margin?, setup: Setup, reading: Point) -> Bool {
+spec fn is_old_margin(margin: Margin?, setup: BasicSetup, reading: Point) -> Bool {
   frequency = reading.frequency
   if not setup.limit.segments.any(segment => segment.covers(frequency)) { return margin is none }
   was = margin else return false
@@ -160,18 +160,23 @@ spec fn is_old_margin(margin: Margin?, setup: Setup, reading: Point) -> Bool {
   limit = setup.limit.loosest_at(frequency, :linear) else return false
   was
       + reading.level
-      + setup.antenna.interpolate(frequency, :linear)
-      + setup.cable.interpolate(frequency, :linear)
+      + setup.antenna().interpolate(frequency, :linear)
+      + setup.cable().interpolate(frequency, :linear)
     == limit
 }
 
-spec fn is_changed(setup: Setup, reading: Point, old_margin: Margin?) -> Bool {
+spec fn is_changed(setup: BasicSetup, reading: Point, old_margin: Margin?) -> Bool {
   old_margin != setup.judge(reading).map(judged => judged.margin)
 }
 
 // The change has the reading's margins from then and now, and puts all of the difference down to
 // the right causes.
-spec fn is_account_of(change: Change, setup: Setup, reading: Point, old_margin: Margin?) -> Bool {
+spec fn is_account_of(
+  change: Change,
+  setup: BasicSetup,
+  reading: Point,
+  old_margin: Margin?,
+) -> Bool {
   change.frequency == reading.frequency and old_margin == change.was and match change.effect {
     :moved(now, shares) => setup.judge(reading) is some(judged)
       and now == judged.margin
@@ -184,22 +189,22 @@ spec fn is_account_of(change: Change, setup: Setup, reading: Point, old_margin: 
 
 // A table's share is what its own scale takes off a margin, and the slope's is what the limit's
 // scale adds to the looser limit. A boundary's is the drop from there to the stricter one.
-spec fn are_measured(shares: Shares, setup: Setup, frequency: Frequency) -> Bool {
-  setup.antenna.at(frequency) is some(factor)
-    and setup.cable.at(frequency) is some(loss)
+spec fn are_measured(shares: Shares, setup: BasicSetup, frequency: Frequency) -> Bool {
+  setup.antenna().at(frequency) is some(factor)
+    and setup.cable().at(frequency) is some(loss)
     and setup.limit.at(frequency) is some(strictest)
     and setup.limit.loosest_at(frequency, :linear) is some(old_limit)
     and setup.limit.loosest_at(frequency, setup.limit.scale) is some(loosest)
-    and factor + shares.antenna == setup.antenna.interpolate(frequency, :linear)
-    and loss + shares.cable == setup.cable.interpolate(frequency, :linear)
+    and factor + shares.antenna == setup.antenna().interpolate(frequency, :linear)
+    and loss + shares.cable == setup.cable().interpolate(frequency, :linear)
     and old_limit + shares.slope == loosest
     and loosest + shares.boundary == strictest
 }
 
 // Whatever the shares' sizes, nobody is sent to look at something that the older module got right.
-spec fn blame_no_bystander(shares: Shares, setup: Setup, frequency: Frequency) -> Bool {
-  (shares.antenna == 0 or is_between_log_rows(setup.antenna, frequency))
-    and (shares.cable == 0 or is_between_log_rows(setup.cable, frequency))
+spec fn blame_no_bystander(shares: Shares, setup: BasicSetup, frequency: Frequency) -> Bool {
+  (shares.antenna == 0 or is_between_log_rows(setup.antenna(), frequency))
+    and (shares.cable == 0 or is_between_log_rows(setup.cable(), frequency))
     and (shares.slope == 0 or is_on_log_slope(setup.limit, frequency))
     and (shares.boundary == 0 or (shares.boundary < 0 and is_shared(setup.limit, frequency)))
 }
@@ -222,7 +227,7 @@ spec fn is_shared(limit: LimitLine, frequency: Frequency) -> Bool {
 }
 
 // Returns none if the margin is as it was.
-fn explain(setup: Setup, reading: Point, old_margin: Margin?) -> Change? {
+fn explain(setup: BasicSetup, reading: Point, old_margin: Margin?) -> Change? {
   // No change goes unreported.
   claim if succeeds {
     (result is not none) == is_changed(setup, reading, old_margin)
@@ -250,7 +255,7 @@ fn explain(setup: Setup, reading: Point, old_margin: Margin?) -> Change? {
 }
 
 // Replaces the older module's rules one at a time, and measures what each replacement does.
-fn shares_at(setup: Setup, frequency: Frequency) -> Shares {
+fn shares_at(setup: BasicSetup, frequency: Frequency) -> Shares {
   require setup.can_correct(frequency)
   claim are_measured(result, setup, frequency)
   claim blame_no_bystander(result, setup, frequency)
@@ -263,8 +268,8 @@ fn shares_at(setup: Setup, frequency: Frequency) -> Shares {
   ) else panic("a reading that has a margin has a limit")
 
   Shares {
-    antenna: table_share(setup.antenna, frequency),
-    cable: table_share(setup.cable, frequency),
+    antenna: table_share(setup.antenna(), frequency),
+    cable: table_share(setup.cable(), frequency),
     slope: loosest - linear,
     boundary: strictest - loosest,
   }

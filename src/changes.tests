@@ -3,18 +3,18 @@ import ./helpers { band, flat, point }
 import ./spectrum { Level, Megahertz, Scale, Segment }
 
 // 20 MHz is a third of the way from 10 to 40 MHz on a linear scale, and halfway on a log one.
-fn lab(antenna: Scale = :linear, cable: Scale = :linear, limit: Scale = :linear) -> Setup {
+fn lab(antenna: Scale = :linear, cable: Scale = :linear, limit: Scale = :linear) -> BasicSetup {
   slope = Segment { from: point(10, 52), to: point(40, 40) }
-  Setup {
+  assessment.basic_setup(
     antenna: Correction { scale: antenna, rows: [point(10, 0), point(40, 6), point(90, 6)] },
     cable: Correction { scale: cable, rows: [point(10, 3), point(40, 0), point(80, 0)] },
     limit: LimitLine(limit, [slope, flat(40, 100, 47)]),
-  }
+  )
 }
 
 const no_shares = Shares { antenna: 0, cable: 0, slope: 0, boundary: 0 }
 
-fn effects(setup: Setup, reading: Point) -> List<Effect> {
+fn effects(setup: BasicSetup, reading: Point) -> List<Effect> {
   compare(setup, [reading]).changes.map(change => change.effect)
 }
 
@@ -110,16 +110,16 @@ test "every change in a made-up scan is explained" (
 ) {
   // This declares whatever gaps the segments leave.
   everywhere = band(Megahertz.units(pitch), Megahertz.units(25 * pitch))
-  setup = Setup {
+  setup = assessment.basic_setup(
     antenna: antenna.build(pitch),
     cable: cable.build(pitch),
     limit: LimitLine(scale, segments.map(segment => segment.build(pitch)), [everywhere]),
-  }
+  )
 
   readings = List.filled_by(25, i => point(Megahertz.units((i + 1) * pitch), level))
   comparison = compare(setup, readings)  // This fails if any share is off by 0.001 dB.
 
-  past = Legacy.compare(readings, setup.antenna.rows, setup.cable.rows, setup.limit.segments)
+  past = Legacy.compare(readings, setup.antenna().rows, setup.cable().rows, setup.limit.segments)
   for i, reading in readings {
     is_changed = past.margins[i] != comparison.assessed.points[i].map(judged => judged.margin)
     expect comparison.changes.count(change => change.frequency == reading.frequency)

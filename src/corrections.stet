@@ -1,4 +1,4 @@
-// An antenna's factors or a cable's losses, which are added to a reading.
+// An antenna's factors, a cable's losses or an amplifier's gain, which are added to a reading.
 import ./spectrum { Frequency, Level, Point, Scale, Segment }
 
 pub data Correction { scale: Scale, rows: List<Point> }

@@ -3,7 +3,7 @@ import cli
 import io
 import printf
 import system
-import ./assessment { Setup }
+import ./assessment { BasicSetup, Setup }
 import ./changes
 import ./corrections { Correction }
 import ./formats { BadInput }
@@ -68,27 +68,27 @@ fn load_scan(file: cli.File) -> List<Point> {
   load(file, formats.read_scan)
 }
 
-fn load_setup(antenna: cli.File, cable: cli.File, limit: cli.File) -> Setup {
+fn load_setup(antenna: cli.File, cable: cli.File, limit: cli.File) -> BasicSetup {
   // No table stands in for another.
   claim if succeeds {
     any load<Correction>(file, _) returned got {
-      identical(file, antenna) and got == result.antenna
+      identical(file, antenna) and got == result.antenna()
     }
   }
 
   claim if succeeds {
-    any load<Correction>(file, _) returned got { identical(file, cable) and got == result.cable }
+    any load<Correction>(file, _) returned got { identical(file, cable) and got == result.cable() }
   }
 
   claim if succeeds {
     any load<LimitLine>(file, _) returned got { identical(file, limit) and got == result.limit }
   }
 
-  Setup {
+  assessment.basic_setup(
     antenna: load(antenna, formats.read_correction),
     cable: load(cable, formats.read_correction),
     limit: load(limit, formats.read_limit),
-  }
+  )
 }
 
 fn check_scans(scans: [cli.File], options: CheckOptions) -> Outcome {

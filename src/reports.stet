@@ -1,6 +1,6 @@
 // Writes the reports that the commands print.
 import unicode
-import ./assessment { Assessment, Judged, Setup, Verdict }
+import ./assessment { Assessment, BasicSetup, Judged, Setup, Verdict }
 import ./changes { Change, Comparison, Shares }
 import ./corrections { Correction }
 import ./spectrum { Decibels, Point }
@@ -27,7 +27,12 @@ pub fn check_report(
 }
 
 // `readings` are in order of frequency.
-pub fn compare_report(name: Str, setup: Setup, readings: [Point], comparison: Comparison) -> Text {
+pub fn compare_report(
+  name: Str,
+  setup: BasicSetup,
+  readings: [Point],
+  comparison: Comparison,
+) -> Text {
   was: Verdict = if comparison.had_passed { :passed } else { :failed }
   var report = "{name}: was {was.label}, now {comparison.assessed.verdict.label}\n"
   for note in scan_notes(setup, readings, comparison.assessed) { report.add("  {note}\n") }
@@ -37,7 +42,7 @@ pub fn compare_report(name: Str, setup: Setup, readings: [Point], comparison: Co
   report + indented_table(["MHz", "was", "now", "antenna", "cable", "slope", "boundary"], rows)
 }
 
-fn change_row(setup: Setup, change: Change) -> List<Text> {
+fn change_row(setup: BasicSetup, change: Change) -> List<Text> {
   var row: List<Text> = [in_megahertz(change.frequency), signed(change.was)]
   match change.effect {
     :moved(now, shares) => {
@@ -47,8 +52,8 @@ fn change_row(setup: Setup, change: Change) -> List<Text> {
       }
     }
     :withdrawn => {
-      antenna = coverage_cell(setup.antenna, change)
-      row.append(["none", antenna, coverage_cell(setup.cable, change), "-", "-"])
+      antenna = coverage_cell(setup.antenna(), change)
+      row.append(["none", antenna, coverage_cell(setup.cable(), change), "-", "-"])
     }
   }
 
@@ -113,10 +118,7 @@ fn scan_notes(setup: Setup, readings: [Point], assessed: Assessment) -> List<Tex
 }
 
 fn coverage_notes(setup: Setup, readings: [Point]) -> List<Text> {
-  var notes = List<Text>()
-  if coverage_note("antenna", setup.antenna, readings) is some(note) { notes.push(note) }
-  if coverage_note("cable", setup.cable, readings) is some(note) { notes.push(note) }
-  notes
+  setup.tables.filter_map(entry => coverage_note(entry.name, entry.correction, readings))
 }
 
 fn coverage_note(name: Str, correction: Correction, readings: [Point]) -> Text? {

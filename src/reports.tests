@@ -5,16 +5,16 @@ import ./spectrum { Segment }
 
 // At 20 MHz, each cause has a share of a different size. There's a step of 7 dB at 40 MHz. The
 // antenna table starts after the cable table does, and ends after it too.
-fn lab() -> Setup {
+fn lab() -> BasicSetup {
   slope = Segment { from: point(10, 52), to: point(40, 40) }
-  Setup {
+  assessment.basic_setup(
     antenna: Correction { scale: :log, rows: [point(10, 0), point(40, 6), point(90, 6)] },
     cable: Correction {
       scale: :log,
       rows: [point(5, 3), point(10, 3), point(40, 0), point(80, 0)],
     },
     limit: LimitLine(:log, [flat(4, 10, 52), slope, flat(20, 21, 45.75), flat(40, 100, 47)]),
-  }
+  )
 }
 
 fn compared(readings: [Point]) -> Text {

@@ -8,8 +8,8 @@ pub type Decibels = Decimal(3)
 pub type Frequency = Megahertz where 0 < it <= 3_000_000
 pub type Level = Decibels where -1000 <= it <= 1000
 
-// A limit less a reading and its two corrections. It's negative if the limit is exceeded.
-pub type Margin = Decibels where -4000 <= it <= 4000
+// A limit less a reading and up to eight corrections. It's negative if the limit is exceeded.
+pub type Margin = Decibels where -10_000 <= it <= 10_000
 
 pub data Point { frequency: Frequency, level: Level }
 
