@@ -80,6 +80,55 @@ fn lowest_gap(rows: [Band]) -> Band? {
   none
 }
 
+pub spec fn are_separate(bands: [Band]) -> Bool {
+  every j in 0..bands.size {
+    every i in 0..j { bands[i].to < bands[j].from }
+  }
+}
+
+// Joins the segments that meet or overlap, and returns the bands from the lowest up.
+pub fn LimitLine.bands(self) -> List<Band> {
+  claim are_separate(result)
+
+  // The bands hold all of each segment, and nothing else. Declared gaps play no part.
+  claim every segment in @segments {
+    any band in result {
+      band.from <= segment.from.frequency and segment.to.frequency <= band.to
+    }
+  }
+
+  claim every band in result {
+    every frequency: Frequency {
+      if band.from <= frequency < band.to {
+        any segment in @segments { segment.from.frequency <= frequency < segment.to.frequency }
+      }
+    }
+  }
+
+  sorted = @segments.sorted_by(segment => segment.from.frequency)
+  var bands = List<Band>()
+  for at, segment in sorted {
+    invariant every i in 0..at {
+      any k in 0..bands.size {
+        bands[k].from <= sorted[i].from.frequency and sorted[i].to.frequency <= bands[k].to
+      }
+    }
+
+    invariant every band in bands {
+      every i in at..sorted.size { band.from <= sorted[i].from.frequency }
+    }
+
+    (from, to) = (segment.from.frequency, segment.to.frequency)
+    if bands.last() is some(last) and from <= last.to {
+      bands[bands.size - 1] = Band { from: last.from, to: max(last.to, to) }
+    } else {
+      bands.push(Band { from, to })
+    }
+  }
+
+  bands
+}
+
 // Returns none where no limit applies.
 pub fn LimitLine.at(self, frequency: Frequency) -> Level? {
   // Where segments share a frequency, the stricter limit applies.
