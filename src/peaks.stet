@@ -1,8 +1,12 @@
-// Picks the worst distinct peaks of a scan. A point is worse if its margin is smaller.
-import ./assessment { Judged }
+// Picks the worst distinct peaks of a scan, or of several sweeps together. A point is worse if its
+// margin is smaller.
+import ./assessment { Assessment, Judged }
 import ./spectrum { Frequency }
 
 pub type PeakCount = Int where it >= 1
+
+// `sweep` is the position of the sweep that it was found in.
+pub data SweepPeak { sweep: Size, point: Judged }
 
 spec fn are_apart(a: Judged, b: Judged, spacing: Frequency) -> Bool {
   a.frequency - b.frequency >= spacing or b.frequency - a.frequency >= spacing
@@ -131,7 +135,24 @@ pub fn worst_peaks(points: [Judged?], spacing: Frequency, count: PeakCount) -> L
 
   worst = envelope(points)
   ranked = find_peaks(worst, spacing).sorted_by(peak => peak.margin)
-  listed = space_out(ranked, spacing, count)
+  places = space_out(ranked, spacing, count)
+  listed = places.map(place => ranked[place])
+  prove are_in_order(worst)
+  prove is_ranked(ranked)
+  prove is_ranked(listed)
+  prove every place in places { listed.has(ranked[place]) }
+  prove every peak in listed { ranked.has(peak) }
+  prove every at in 0..ranked.size {
+    listed.has(ranked[at]) or is_crowded_out(ranked[at], listed, spacing, count)
+  }
+
+  prove every peak: Judged {
+    if is_peak_of(worst, peak, spacing) {
+      listed.has(peak) or is_crowded_out(peak, listed, spacing, count)
+    }
+  }
+
+  prove every peak in listed { worst.has(peak) }
 
   // A reading that stands alone is a peak by itself, and no other is close enough to crowd it out.
   prove every at in 0..points.size {
@@ -144,6 +165,152 @@ pub fn worst_peaks(points: [Judged?], spacing: Frequency, count: PeakCount) -> L
   }
 
   listed
+}
+
+// As `outranks`, but at one frequency a tie goes to the earlier sweep.
+spec fn comes_first(a: SweepPeak, b: SweepPeak) -> Bool {
+  outranks(a.point, b.point) and (a.sweep <= b.sweep or not outranks(b.point, a.point))
+}
+
+// As `is_crowded_out`, with that rule for ties.
+spec fn is_crowded_out_of(
+  listed: [SweepPeak],
+  peak: SweepPeak,
+  spacing: Frequency,
+  count: Int,
+) -> Bool {
+  any other in listed {
+    comes_first(other, peak) and not are_apart(other.point, peak.point, spacing)
+  } or (listed.size == count and every other in listed { comes_first(other, peak) })
+}
+
+spec fn is_found_in(sweeps: [Assessment], peak: SweepPeak, spacing: Frequency) -> Bool {
+  peak.sweep < sweeps.size and is_peak_of(envelope(sweeps[peak.sweep].points), peak.point, spacing)
+}
+
+// No other point of any sweep is closer to `peak`, which is at `at` in its own, than the spacing.
+spec fn stands_alone_in(
+  sweeps: [Assessment],
+  at: Int,
+  peak: SweepPeak,
+  spacing: Frequency,
+) -> Bool {
+  peak.sweep < sweeps.size
+    and 0 <= at < sweeps[peak.sweep].points.size
+    and sweeps[peak.sweep].points[at] == peak.point
+    and stands_alone(sweeps[peak.sweep].points, at, peak.point, spacing)
+    and every i in 0..sweeps.size {
+      every point in sweeps[i].points {
+        if i != peak.sweep and point is some(other) { are_apart(other, peak.point, spacing) }
+      }
+    }
+}
+
+// Returns up to `count` of all the sweeps' peaks, worst first. Each is found within its own sweep.
+pub fn worst_of_sweeps(
+  sweeps: [Assessment],
+  spacing: Frequency,
+  count: PeakCount,
+) -> List<SweepPeak> {
+  // The worst point of any sweep is at the top of the list.
+  claim every sweep in sweeps {
+    every point in sweep.points {
+      if point is some(judged) { result.size > 0 and result[0].point.margin <= judged.margin }
+    }
+  }
+
+  claim every peak in result {
+    peak.sweep < sweeps.size and sweeps[peak.sweep].points.has(peak.point)
+  }
+
+  // Listed peaks keep the required spacing, whichever sweeps they come from.
+  claim every j in 0..result.size {
+    every i in 0..j { are_apart(result[i].point, result[j].point, spacing) }
+  }
+
+  claim result.size <= count
+
+  // A reading that stands alone is listed, unless the list is full of peaks that are at least as
+  // bad.
+  claim every lone: SweepPeak {
+    every at: Size {
+      if stands_alone_in(sweeps, at, lone, spacing) {
+        result.has(lone)
+          or (result.size == count
+            and every peak in result { peak.point.margin <= lone.point.margin })
+      }
+    }
+  }
+
+  // Only a sweep's own peaks are listed, worst first, and none is left out without a reason.
+  claim every peak in result { is_found_in(sweeps, peak, spacing) }
+  claim every j in 0..result.size {
+    every i in 0..j { comes_first(result[i], result[j]) }
+  }
+
+  claim every peak: SweepPeak {
+    if is_found_in(sweeps, peak, spacing) {
+      result.has(peak) or is_crowded_out_of(result, peak, spacing, count)
+    }
+  }
+
+  ranked = all_peaks(sweeps, spacing)
+    .sorted_by(peak => (peak.point.margin, peak.point.frequency, peak.sweep))
+  listed = space_out(ranked.map(peak => peak.point), spacing, count).map(place => ranked[place])
+
+  prove every peak in listed {
+    peak.sweep < sweeps.size and sweeps[peak.sweep].points.has(peak.point)
+  }
+
+  prove every peak: SweepPeak {
+    if is_found_in(sweeps, peak, spacing) {
+      listed.has(peak) or is_crowded_out_of(listed, peak, spacing, count)
+    }
+  }
+
+  // A reading that stands alone is a peak by itself, and no other is close enough to crowd it out.
+  prove every lone: SweepPeak {
+    every at: Size {
+      if stands_alone_in(sweeps, at, lone, spacing) {
+        is_peak_at(envelope(sweeps[lone.sweep].points), at, at + 1, lone.point, spacing)
+          and is_found_in(sweeps, lone, spacing)
+          and every peak in listed { peak == lone or are_apart(peak.point, lone.point, spacing) }
+      }
+    }
+  }
+
+  listed
+}
+
+fn all_peaks(sweeps: [Assessment], spacing: Frequency) -> List<SweepPeak> {
+  claim every sweep in sweeps { envelope(sweep.points) returns _ }
+  claim every peak in result {
+    is_found_in(sweeps, peak, spacing) and sweeps[peak.sweep].points.has(peak.point)
+  }
+
+  claim every peak: SweepPeak {
+    if is_found_in(sweeps, peak, spacing) { result.has(peak) }
+  }
+
+  claim every sweep in sweeps {
+    every point in sweep.points {
+      if point is some(judged) {
+        any peak in result { peak.point.margin <= judged.margin }
+      }
+    }
+  }
+
+  var peaks = List<SweepPeak>()
+  for sweep, assessed in sweeps {
+    invariant every peak: SweepPeak {
+      if peak.sweep < sweep and is_found_in(sweeps, peak, spacing) { peaks.has(peak) }
+    }
+
+    found = find_peaks(envelope(assessed.points), spacing)
+    peaks.append(found.map(point => SweepPeak { sweep, point }))
+  }
+
+  peaks
 }
 
 // Replaces each point with the worst one at its frequency. Otherwise, where a file holds several
@@ -250,33 +417,32 @@ fn find_peaks(points: [Judged?], spacing: Frequency) -> List<Judged> {
   peaks
 }
 
-// Goes down the ranking, and lists each peak that's clear of those already listed.
-fn space_out(ranked: [Judged], spacing: Frequency, count: PeakCount) -> List<Judged> {
-  claim if ranked.size > 0 { result.size > 0 and result[0] == ranked[0] }
-  claim every peak in result { ranked.has(peak) }
+// Goes down the ranking, and lists the place of each peak that's clear of those already listed.
+fn space_out(ranked: [Judged], spacing: Frequency, count: PeakCount) -> List<Size> {
+  claim if ranked.size > 0 { result.size > 0 and result[0] == 0 }
+  claim every place in result { place < ranked.size }
   claim every j in 0..result.size {
-    every i in 0..j { are_apart(result[i], result[j], spacing) }
+    every i in 0..j {
+      result[i] < result[j] and are_apart(ranked[result[i]], ranked[result[j]], spacing)
+    }
   }
 
   claim result.size <= count
-  claim if is_ranked(ranked) { is_ranked(result) }
-  claim if is_ranked(ranked) {
-    every peak in ranked {
-      result.has(peak) or is_crowded_out(peak, result, spacing, count)
-    }
+  claim every at in 0..ranked.size {
+    result.has(at)
+      or any place in result {
+        place < at and not are_apart(ranked[place], ranked[at], spacing)
+      }
+      or (result.size == count and every place in result { place < at })
   }
 
-  var listed = List<Judged>()
+  var listed = List<Size>()
   for at, peak in ranked {
-    invariant if is_ranked(ranked) {
-      every other in listed {
-        every i in at..ranked.size { outranks(other, ranked[i]) }
-      }
-    }
+    invariant every place in listed { place < at }
 
     if listed.size == count { break }
-    if listed.all(other => (peak.frequency - other.frequency).abs() >= spacing) {
-      listed.push(peak)
+    if listed.all(place => (peak.frequency - ranked[place].frequency).abs() >= spacing) {
+      listed.push(at)
     }
   }
 

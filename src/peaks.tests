@@ -103,3 +103,39 @@ test "only the worst reading at each frequency decides the peaks" (
   expect worst_peaks(points, Megahertz(spacing), count)
     == worst_peaks(one_sweep, Megahertz(spacing), count)
 }
+
+// Returns each listed peak's sweep and frequency.
+fn merged(
+  sweeps: [List<Int?>],
+  spacing: Frequency = 1.5,
+  count: PeakCount = 6,
+) -> List<(Int, Int)> {
+  assessed = sweeps.map(margins => Assessment { verdict: :passed, points: scan_with(margins) })
+  worst_of_sweeps(assessed, spacing, count)
+    .map(peak => (Int(peak.sweep), peak.point.frequency.to_int(:down)))
+}
+
+test "a tie among sweeps goes to the lower frequency, and then to the earlier sweep" {
+  expect merged([[9, 9, 9, 2], [2, 9, 9, 2], [2, 9, 9, 9]]) == [(1, 1), (0, 4)]
+}
+
+test "a peak that its own sweep would crowd out is listed, if its rival is crowded out first" {
+  first: List<Int?> = [9, 9, 1, 9, 2]
+  expect listed(first, spacing: 3) == [3]
+  expect merged([first, [0, 9]], spacing: 3) == [(1, 1), (0, 5)]
+  expect merged([first, [0, 9]], spacing: 3, count: 1) == [(1, 1)]
+}
+
+test "a peak is found within its own sweep, even under the flank of a louder one" {
+  expect merged([[0, 1, 2, 3, 4], [9, 9, 9, 8, 9]]) == [(0, 1), (1, 4)]
+}
+
+test "one sweep lists the peaks that it would as a scan" (
+  drawn: List<FewMargins?>,
+  spacing: Few,
+  count: Few,
+) {
+  margins = drawn.map(margin => margin.map(n => Int(n)))
+  expect merged([margins], Megahertz(spacing), count).map(peak => peak.1)
+    == listed(margins, Megahertz(spacing), count)
+}
