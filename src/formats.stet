@@ -1,5 +1,6 @@
-// Reads the CSV files that hold scans, correction tables and limit lines.
+// Reads the CSV files that hold scans, correction tables, limit lines and plans.
 import csv
+import ./assessment { max_tables }
 import ./corrections { Correction }
 import ./limits { LimitLine }
 import ./spectrum { Band, Frequency, Level, Point, Scale, Segment }
@@ -68,6 +69,41 @@ fn describe_gap(gap: Band, unit: Unit) -> Text {
   span = "{units.in_megahertz(gap.from)} to {units.in_megahertz(gap.to)} MHz"
   row = "{units.write_frequency(gap.from, unit)},{units.write_frequency(gap.to, unit)},none,none"
   "no row covers the gap from {span}. If it's meant, declare it with the row {row}"
+}
+
+// One sweep of a plan. Its files are named from the plan's folder.
+pub data PlanRow { group: Text, scan: FileName, tables: List<FileName> }
+  where 1 <= tables.size <= max_tables
+
+// A file has only one such name, links aside, so a scan that's named twice can be told by its name.
+pub type FileName = Text where is_file_name(it)
+
+fn is_file_name(name: Str) -> Bool {
+  not name.has('\u{0}') and name.split('/').all(part => part is not "" | "." | "..")
+}
+
+pub fn read_plan(text: Str) -> List<PlanRow> {
+  claim if succeeds { result.size > 0 }
+  claim if succeeds {
+    every j in 0..result.size {
+      every i in 0..j { result[i].scan != result[j].scan }
+    }
+  }
+
+  var sheet = Sheet.new(text), plan = List<PlanRow>(), scans = Set<Text>()
+  sheet.read_plan_header()
+  while sheet.next_row() is some(row) {
+    sweep = row.sweep()
+    if scans.has(sweep.scan) {
+      fail row.error("an earlier row names the scan \"{sweep.scan}\"")
+    }
+
+    scans.add(sweep.scan)
+    plan.push(sweep)
+  }
+
+  if plan.is_empty() { fail sheet.error("a plan needs at least one sweep") }
+  plan
 }
 
 // A file that's being read. `line` is the number of the last line that was read.
@@ -148,6 +184,14 @@ fn Sheet.read_header(edit self, pattern: Str) -> Unit {
   fail @error("expected the header {pattern.replace("UNIT", "MHz")}, or the same in Hz, kHz or GHz")
 }
 
+fn Sheet.read_plan_header(edit self) {
+  if not (@next_row() is some(row) and row.cells is ["group", "scan", "tables"]) {
+    fail @error("expected the header group,scan,tables")
+  }
+
+  @is_past_header = true
+}
+
 type Row { line: Int, cells: List<Text> }
 
 fn Row.error(self, problem: Str) -> BadInput { BadInput { line: @line, problem } }
@@ -174,6 +218,25 @@ fn Row.gap(self, low: Str, high: Str, unit: Unit) -> Band {
   to = @frequency(high, unit)
   if to <= from { fail @error("a gap must end above its starting frequency") }
   Band { from, to }
+}
+
+fn Row.sweep(self) -> PlanRow {
+  if @cells.any(cell => cell.is_empty()) { fail @error("an empty cell comes before a filled one") }
+  if not (1 <= @cells.size - 2 <= max_tables) {
+    fail @error("expected a group, a scan and from 1 to {max_tables} correction tables")
+  }
+
+  PlanRow {
+    group: @cells[0],
+    scan: @file_name(@cells[1]),
+    tables: @cells[2..].map(cell => @file_name(cell)),
+  }
+}
+
+fn Row.file_name(self, cell: Text) -> FileName {
+  FileName.of(cell) else fail @error(
+    "\"{cell}\" isn't a file name inside the plan's folder, with no empty, . or .. part"
+  )
 }
 
 fn Row.frequency(self, cell: Str, unit: Unit) -> Frequency {

@@ -146,6 +146,8 @@ test "damaged files are read or refused, with no panic" (position: u16, replacem
   _ = read_correction(correction) catch e { expect e.line >= 1 }
   limit = damaged("scale,log\nfrom_MHz,to_MHz,from_dB,to_dB\n1,2,3,4\n", position, replacement)
   _ = read_limit(limit) catch e { expect e.line >= 1 }
+  plan = damaged("group,scan,tables\nh,a,cal/t,u\nv,b,t\n", position, replacement)
+  _ = read_plan(plan) catch e { expect e.line >= 1 }
 }
 
 // There are few frequencies, so that readings often repeat and segments often overlap.
@@ -267,4 +269,61 @@ test "long tables are read to their ends" {
 
   segments = List.filled_by(5000, i => "{i + 1},{i + 2},0,0\n").join("")
   expect read_limit("scale,log\nfrom_MHz,to_MHz,from_dB,to_dB\n{segments}").segments.size == 5000
+}
+
+test "a plan keeps its rows and their tables in order, with comments and padding" {
+  text = "\u{feff}#Lab,3\r\ngroup,scan,tables,,\r\n h , a.csv ,cal/t,u,cal/t\r\n,,,\r\n#v,old,t\r\n\"v, 1 m\",A.csv,t,,\r\n"
+  expect read_plan(text) == [
+    PlanRow { group: "h", scan: "a.csv", tables: ["cal/t", "u", "cal/t"] },
+    PlanRow { group: "v, 1 m", scan: "A.csv", tables: ["t"] },
+  ]
+}
+
+test "a plan needs its header, and a sweep" {
+  expect read_plan(
+    each("", "h,a,t", "group,scan\nh,a,t", "group,scan,tables,more\nh,a,t")
+  ) fails BadInput { line: 1, problem: "expected the header group,scan,tables" }
+  expect read_plan("group,scan,tables\n# None yet.\n") fails BadInput {
+    line: 2,
+    problem: "a plan needs at least one sweep",
+  }
+}
+
+// Says why `row` is refused as the third line of a plan.
+fn problem_with_row(row: Str) -> Text {
+  _ = read_plan("group,scan,tables\nh,first,t\n{row}\nh,last,t\n") catch e {
+    expect e.line == 3
+    return e.problem
+  }
+
+  "it was accepted"
+}
+
+test "a plan's row is refused for an empty cell before a filled one" {
+  expect problem_with_row(each(",a,t", "v,,t", "v,a,,t", "v,a,t, ,u", ",,t"))
+    == "an empty cell comes before a filled one"
+}
+
+test "a plan's row has from one to eight tables" {
+  expect problem_with_row("v,a{",t".repeat(each(1, 8))}") == "it was accepted"
+  expect problem_with_row(each("v", "v,a", "v,a,,", "v,a{",t".repeat(9)}"))
+    == "expected a group, a scan and from 1 to 8 correction tables"
+}
+
+test "a scan can't be named twice, even in another group" {
+  expect problem_with_row("{each("h", "v")}, first,u") == "an earlier row names the scan \"first\""
+}
+
+test "a plan's file names stay inside its folder" {
+  name = each("/a", "a/", "a//b", ".", "..", "./a", "../a", "a/./b", "a/../b", "a/..", "a\u{0}b")
+  expect problem_with_row(each("v,{name},t", "v,a,{name}", "v,a,t,{name}"))
+    .contains("isn't a file name")
+}
+
+test "dots are allowed in a part of a file name, and anything in a group" {
+  expect problem_with_row("../v,.a/b..c/...,..t") == "it was accepted"
+}
+
+test "a spreadsheet's error in place of a group isn't taken for a comment" {
+  expect problem_with_row("{each("#N/A", "#REF!")},a,t").contains("spreadsheet's error")
 }
