@@ -110,3 +110,11 @@ fn holes_in(band: Band, sorted: [Frequency], step: Frequency) -> List<Band> {
   if band.to - from > step { holes.push(Band { from, to: band.to }) }
   holes
 }
+
+// Holes depend only on which frequencies were measured.
+pub proof fn same_holes(a: [Frequency], b: [Frequency], step: Frequency) {
+  require every frequency: Frequency { a.has(frequency) == b.has(frequency) }
+  claim every hole: Band {
+    every band: Band { is_hole(hole, band, a, step) == is_hole(hole, band, b, step) }
+  }
+}
