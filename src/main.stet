@@ -3,21 +3,24 @@ import cli
 import io
 import printf
 import system
-import ./assessment { BasicSetup, Setup }
+import ./assessment { BasicSetup, Setup, Table }
 import ./changes
 import ./corrections { Correction }
-import ./formats { BadInput }
+import ./formats { BadInput, FileName, PlanRow }
 import ./legacy { Legacy }
 import ./limits { LimitLine }
 import ./peaks { PeakCount }
 import ./reports
-import ./spectrum { Point }
+import ./spectrum { Frequency, Point }
+import ./surveys { Survey, Sweep }
 import ./units
 
 // Checks radio noise scans against an emission limit.
 type Command =
   | check(scans: Scans, CheckOptions)      // give each scan's verdict and worst peaks
   | compare(scans: Scans, CompareOptions)  // show what changed from the older module, and why
+  // give one verdict on the sweeps in a folder's plan.csv
+  | assess(folder: cli.File, AssessOptions)
 
 type Scans = List<cli.File> where it.size > 0
 
@@ -36,9 +39,17 @@ data CompareOptions {
   summary: Bool,      // list only the past passes that no longer hold
 }
 
+data AssessOptions {
+  limit: cli.File,  // the limit line
+  spacing: Text,  // the least distance between listed peaks, such as 5MHz
+  step: Text,  // the widest step between a group's readings that isn't a hole, such as 60kHz
+  peaks: PeakCount = 6,  // the most peaks to list
+}
+
 Command is cli.Cli
 CompareOptions is cli.Cli
 CheckOptions is cli.Cli { spacing as "--spacing FREQUENCY" }
+AssessOptions is cli.Cli { spacing as "--spacing FREQUENCY", step as "--step FREQUENCY" }
 
 // What a command prints, and whether all that it looked at is in order.
 type Outcome { report: Text, is_clear: Bool }
@@ -52,13 +63,32 @@ const no_result: u8 = 3
 
 fn name_of(file: cli.File) -> Text { printf.replace_control_chars(file.text()) }
 
-fn load<T: Owned>(file: cli.File, parse: fn(Str) -> T fails BadInput) -> T {
-  text = io.read_text(file.path()) catch e {
-    fail Failure { exit_code: bad_input, message: e.unquoted() }
+fn read_frequency_option(name: Str, value: Str) -> Frequency {
+  units.read_with_unit(value) else fail Failure {
+    exit_code: bad_input,
+    message: "{name} must be a frequency above zero with its unit, such as 120kHz",
   }
+}
+
+fn load<T: Owned>(file: cli.File, parse: fn(Str) -> T fails BadInput) -> T {
+  load_path(file.path(), name_of(file), parse)
+}
+
+fn load_inside<T: Owned>(
+  folder: cli.File,
+  name: FileName,
+  parse: fn(Str) -> T fails BadInput,
+) -> T {
+  path = folder.path().inside(system.decode_file_name(name.bytes))
+    else panic("a plan's file names stay inside its folder")
+  load_path(path, "{name_of(folder).trim_suffix("/")}/{name}", parse)
+}
+
+fn load_path<T: Owned>(path: Path, name: Str, parse: fn(Str) -> T fails BadInput) -> T {
+  text = io.read_text(path) catch e { fail Failure { exit_code: bad_input, message: e.unquoted() } }
 
   parse(text) catch e {
-    fail Failure { exit_code: bad_input, message: "{name_of(file)}:{e.line}: {e.problem}" }
+    fail Failure { exit_code: bad_input, message: "{name}:{e.line}: {e.problem}" }
   }
 }
 
@@ -139,11 +169,7 @@ fn check_scans(scans: [cli.File], options: CheckOptions) -> Outcome {
     result.is_clear == every Setup.assess returned assessed { assessed.verdict == :passed }
   }
 
-  spacing = units.read_with_unit(options.spacing) else fail Failure {
-    exit_code: bad_input,
-    message: "--spacing must be a frequency above zero with its unit, such as 120kHz",
-  }
-
+  spacing = read_frequency_option("--spacing", options.spacing)
   setup = load_setup(options.antenna, options.cable, options.limit)
 
   var sections = List<Text>(), is_clear = true
@@ -229,6 +255,29 @@ fn compare_scans(scans: [cli.File], options: CompareOptions) -> Outcome {
   Outcome { report: sections.join("\n"), is_clear: lost.is_empty() }
 }
 
+fn load_sweep(folder: cli.File, row: PlanRow) -> Sweep {
+  readings = load_inside(folder, row.scan, formats.read_scan)
+  tables = row.tables.map(name => Table {
+    name,
+    correction: load_inside(folder, name, formats.read_correction),
+  })
+
+  Sweep { group: row.group, scan: row.scan, tables, readings }
+}
+
+fn assess_folder(folder: cli.File, options: AssessOptions) -> Outcome {
+  spacing = read_frequency_option("--spacing", options.spacing)
+  step = read_frequency_option("--step", options.step)
+  plan = load_inside(folder, "plan.csv", formats.read_plan)
+  limit = load(options.limit, formats.read_limit)
+  survey = Survey { limit, sweeps: plan.map(row => load_sweep(folder, row)) }
+
+  findings = survey.assess(step)
+  worst = peaks.worst_of_sweeps(findings.sweeps, spacing, options.peaks)
+  report = reports.survey_report(name_of(folder), survey, findings, worst)
+  Outcome { report, is_clear: findings.verdict == :passed }
+}
+
 // The whole report is printed, and nothing else, and the exit code agrees with it.
 spec fn is_delivered(outcome: Outcome, exit_code: u8) -> Bool {
   io.printed() == outcome.report.bytes and exit_code == if outcome.is_clear { 0 } else { 1 }
@@ -236,7 +285,10 @@ spec fn is_delivered(outcome: Outcome, exit_code: u8) -> Bool {
 
 fn run(command: Command) -> u8 {
   // If a file is refused or a change can't be explained, no report is printed.
-  claim if check_scans failed _ or compare_scans failed _ { io.write_stdout never called }
+  claim if check_scans failed _ or compare_scans failed _ or assess_folder failed _ {
+    io.write_stdout never called
+  }
+
   claim if succeeds {
     match command {
       :check(scans, options) => any check_scans(files, given) returned outcome {
@@ -245,12 +297,16 @@ fn run(command: Command) -> u8 {
       :compare(scans, options) => any compare_scans(files, given) returned outcome {
         identical((files, given), (scans, options)) and is_delivered(outcome, result)
       }
+      :assess(folder, options) => any assess_folder(named, given) returned outcome {
+        identical((named, given), (folder, options)) and is_delivered(outcome, result)
+      }
     }
   }
 
   outcome = match command {
     :check(scans, options) => check_scans(scans, options)
     :compare(scans, options) => compare_scans(scans, options)
+    :assess(folder, options) => assess_folder(folder, options)
   }
 
   io.write_stdout(outcome.report) catch e {

@@ -1,10 +1,16 @@
 // Writes the reports that the commands print.
+import printf { replace_control_chars }
 import unicode
 import ./assessment { Assessment, BasicSetup, Judged, Setup, Verdict }
 import ./changes { Change, Comparison, Shares }
 import ./corrections { Correction }
+import ./peaks { SweepPeak }
 import ./spectrum { Decibels, Point }
+import ./surveys { Coverage, Findings, Survey }
 import ./units { in_megahertz, signed }
+
+const peak_heading: List<Text> = ["peak MHz", "level", "limit", "margin"]
+const max_listed_holes = 5
 
 // `readings` are in order of frequency.
 pub fn check_report(
@@ -17,13 +23,45 @@ pub fn check_report(
   var report = "{name}: {assessed.verdict.label}\n"
   for note in scan_notes(setup, readings, assessed) { report.add("  {note}\n") }
 
-  rows: List<List<Text>> = peaks.map(peak => [
-    in_megahertz(peak.frequency),
-    "{peak.level}",
-    "{peak.limit}",
-    signed(peak.margin),
-  ])
-  report + indented_table(["peak MHz", "level", "limit", "margin"], rows)
+  report + indented_table(peak_heading, peaks.map(peak_row))
+}
+
+fn peak_row(peak: Judged) -> List<Text> {
+  [in_megahertz(peak.frequency), "{peak.level}", "{peak.limit}", signed(peak.margin)]
+}
+
+// Each sweep's readings are in order of frequency.
+pub fn survey_report(name: Str, survey: Survey, findings: Findings, peaks: [SweepPeak]) -> Text {
+  var lines: List<Text> = ["{name}: {findings.verdict.label}"]
+  for i, sweep in survey.sweeps {
+    assessed = findings.sweeps[i]
+    lines.push("  {sweep.scan} ({sweep.group}): {assessed.verdict.label}")
+    for note in scan_notes(survey.setup_of(sweep), sweep.readings, assessed) {
+      lines.push("    {note}")
+    }
+  }
+
+  for coverage in findings.groups { lines.append(group_lines(coverage)) }
+
+  rows = peaks.map(peak => {
+    sweep = survey.sweeps[peak.sweep]
+    peak_row(peak.point) + [sweep.group, sweep.scan]
+  })
+
+  // A name from the plan mustn't be able to add a line, or to rewrite one on a terminal.
+  lines.map(line => "{replace_control_chars(line)}\n").join("")
+    + indented_table(peak_heading + ["group", "scan"], rows)
+}
+
+fn group_lines(coverage: Coverage) -> List<Text> {
+  holes = coverage.holes
+  summary = if holes.is_empty() { "covered" } else { holes.size.with_noun("hole", "holes") }
+  var lines: List<Text> = ["  group {coverage.group}: {summary}"]
+  for hole in holes.first_items(max_listed_holes) {
+    lines.push("    from {in_megahertz(hole.from)} to {in_megahertz(hole.to)} MHz")
+  }
+
+  lines
 }
 
 // `readings` are in order of frequency.
