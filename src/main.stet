@@ -255,7 +255,30 @@ fn compare_scans(scans: [cli.File], options: CompareOptions) -> Outcome {
   Outcome { report: sections.join("\n"), is_clear: lost.is_empty() }
 }
 
+spec fn is_named_as(sweep: Sweep, row: PlanRow) -> Bool {
+  sweep.group == row.group
+    and sweep.scan == row.scan
+    and sweep.tables.size == row.tables.size
+    and every i in 0..row.tables.size { sweep.tables[i].name == row.tables[i] }
+}
+
 fn load_sweep(folder: cli.File, row: PlanRow) -> Sweep {
+  // A sweep has its own row's group and scan, and each of that row's tables in turn.
+  claim if succeeds { is_named_as(result, row) }
+  claim if succeeds {
+    any load_inside<List<Point>>(from, name, _) returned got {
+      identical(from, folder) and name == row.scan and got == result.readings
+    }
+  }
+
+  claim if succeeds {
+    every entry in result.tables {
+      any load_inside<Correction>(from, name, _) returned got {
+        identical(from, folder) and name == entry.name and got == entry.correction
+      }
+    }
+  }
+
   readings = load_inside(folder, row.scan, formats.read_scan)
   tables = row.tables.map(name => Table {
     name,
@@ -266,12 +289,68 @@ fn load_sweep(folder: cli.File, row: PlanRow) -> Sweep {
 }
 
 fn assess_folder(folder: cli.File, options: AssessOptions) -> Outcome {
+  claim never uses Legacy
+
+  // Every row of the folder's plan is assessed, with the limit and the step that were asked for.
+  claim before Survey.assess(survey, step) {
+    units.read_with_unit(options.step) == step and any load<LimitLine>(file, _) returned limit {
+      identical(file, options.limit) and limit == survey.limit
+    }
+  }
+
+  claim before Survey.assess(survey, _) {
+    any load_inside<List<PlanRow>>(from, name, _) returned plan {
+      identical(from, folder)
+        and name == "plan.csv"
+        and plan.size == survey.sweeps.size
+        and every i in 0..plan.size {
+          any load_sweep(source, row) returned sweep {
+            identical(source, folder) and row == plan[i] and sweep == survey.sweeps[i]
+          }
+        }
+    }
+  }
+
+  // Peaks are picked from those sweeps, with the spacing and the count that were asked for.
+  claim before peaks.worst_of_sweeps(sweeps, spacing, count) {
+    last Survey.assess returned findings
+      and findings.sweeps == sweeps
+      and units.read_with_unit(options.spacing) == spacing
+      and count == options.peaks
+  }
+
+  // The report is written from those findings and peaks, and the exit code follows their verdict.
+  claim before reports.survey_report(_, surveyed, reported, listed) {
+    last Survey.assess(survey, _) returned findings
+      and survey == surveyed
+      and findings == reported
+      and last peaks.worst_of_sweeps returned picked
+      and picked == listed
+  }
+
+  claim if succeeds {
+    any reports.survey_report(_, _, findings, _) returned report {
+      result.report == report and result.is_clear == (findings.verdict == :passed)
+    }
+  }
+
   spacing = read_frequency_option("--spacing", options.spacing)
   step = read_frequency_option("--step", options.step)
   plan = load_inside(folder, "plan.csv", formats.read_plan)
   limit = load(options.limit, formats.read_limit)
-  survey = Survey { limit, sweeps: plan.map(row => load_sweep(folder, row)) }
 
+  var sweeps = List<Sweep>()
+  for at, planned in plan {
+    invariant sweeps.size == at and every i in 0..at {
+      any load_sweep(source, row) returned sweep {
+        identical(source, folder) and row == plan[i] and sweep == sweeps[i]
+      }
+    }
+
+    sweeps.push(load_sweep(folder, planned))
+  }
+
+  survey = Survey { limit, sweeps }
   findings = survey.assess(step)
   worst = peaks.worst_of_sweeps(findings.sweeps, spacing, options.peaks)
   report = reports.survey_report(name_of(folder), survey, findings, worst)

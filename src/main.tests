@@ -642,3 +642,97 @@ test "a table outside the folder gives no verdict" with scenarios {
     }
   })
 }
+
+test "any file of a test that's refused or missing gives no report" with scenarios {
+  with_unit(() => {
+    write_file("unit/good.csv", "MHz,dBuV\n30,0\n")
+    write_file("unit/bad.csv", "MHz,dBuV\n30,high\n")
+    for (row, message) in [
+      ("v,gone.csv,zero.csv", "unit/gone.csv: no such file or folder"),
+      ("v,bad.csv,zero.csv", "unit/bad.csv:2: \"high\" isn't a level from -1000 to 1000 dB"),
+      ("v,v.csv,zero.csv,cal/gone.csv", "unit/cal/gone.csv: no such file or folder"),
+      ("v,v.csv,zero.csv,good.csv", "unit/good.csv:1: expected scale,log or scale,linear"),
+    ] {
+      write_file("unit/v.csv", "MHz,dBuV\n30,0\n")
+      write_plan(["h,good.csv,zero.csv", row])
+      expect run_command("{assess} --step 1GHz")
+        == CommandResult { exit_code: 2, stderr: "margins: {message}\n" }
+    }
+
+    write_plan(["h,good.csv,zero.csv"])
+    write_file("limit.csv", "{limit_heading}30,230,40,40\n231,1000,47,47\n")
+    refused = run_command("{assess} --step 1GHz")
+    expect refused.exit_code == 2
+      and refused.stdout == ""
+      and refused.stderr.starts_with("margins: limit.csv:4: ")
+  })
+}
+
+test "a folder is named as it was given, and needs a plan with a sweep" with scenarios {
+  with_unit(() => {
+    command = "assess unit/ --limit limit.csv --spacing 5MHz --step 1GHz"
+    expect run_command(command)
+      == CommandResult { exit_code: 2, stderr: "margins: unit/plan.csv: no such file or folder\n" }
+
+    write_file("unit/plan.csv", "group,scan,tables\n")
+    expect run_command(command) == CommandResult {
+      exit_code: 2,
+      stderr: "margins: unit/plan.csv:1: a plan needs at least one sweep\n",
+    }
+
+    write_plan(["h,h.csv,zero.csv"])
+    write_file("unit/h.csv", "MHz,dBuV\n30,0\n")
+    expect run_command(command).stdout.starts_with("unit/: PASS\n")
+  })
+}
+
+test "--step is required once, as a frequency with its unit" with scenarios {
+  with_unit(() => {
+    write_plan(["h,h.csv,zero.csv"])
+    write_file("unit/h.csv", "MHz,dBuV\n30,0\n")
+    expect run_command("{assess} --step 1GHz").exit_code == 0
+    for step in ["60", "0kHz"] {
+      expect run_command("{assess} --step {step}") == CommandResult {
+        exit_code: 2,
+        stderr: "margins: --step must be a frequency above zero with its unit, such as 120kHz\n",
+      }
+    }
+
+    for words in ["", " --step 1GHz --step 2GHz", " --step 1GHz --peaks 0", " --step 1GHz unit"] {
+      refused = run_command("{assess}{words}")
+      expect refused.exit_code == 2 and refused.stdout == ""
+    }
+  })
+}
+
+test "a table that's named twice has two notes, and a test with no margin has no peaks"
+    with scenarios {
+  with_unit(() => {
+    write_plan(["h,h.csv,zero.csv,zero.csv"])
+    write_file("unit/h.csv", "MHz,dBuV\n2500,0\n")
+    expect run_command("{assess} --step 1GHz") == CommandResult {
+      exit_code: 1,
+      stdout: """
+        unit: INCOMPLETE
+          h.csv (h): INCOMPLETE
+            1 reading from 2500 to 2500 MHz
+            1 reading beyond the zero.csv table, which covers 1 to 2000 MHz
+            1 reading beyond the zero.csv table, which covers 1 to 2000 MHz
+            1 reading where no limit applies
+          group h: 1 hole
+            from 30 to 1000 MHz
+
+        """,
+    }
+  })
+}
+
+test "a name in a plan can't add a line to the report" with scenarios {
+  with_unit(() => {
+    write_plan(["g\u{1b}E,s\u{1b}E,t\u{1b}E"])
+    write_file("unit/s\u{1b}E", "MHz,dBuV\n30,0\n900,0\n")
+    write_file("unit/t\u{1b}E", "scale,log\nMHz,dB\n1,0\n100,0\n")
+    report = run_command("{assess} --step 1GHz").stdout
+    expect not report.contains("\u{1b}") and report.count("\u{fffd}E") == 6
+  })
+}
