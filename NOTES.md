@@ -35,8 +35,8 @@
 - A margin whose shares cancel exactly hasn't changed, and isn't listed.
 - If any file is refused, no report is printed, even for the other scans.
 - An option can't be given twice, so for `check` and `compare` the losses of several cables have to be added into one table.
-- A plan's cells are trimmed, and names are then compared exactly, so `Vertical` and `vertical` are two groups. A row whose group starts with # is a comment, or a spreadsheet's error by the rule above.
-- A plan is refused if it has no sweeps, an empty cell before a filled one, a row with no table or more than eight, a scan that an earlier row named, or a file name that starts with / or has an empty, `.` or `..` part. The whole plan is checked before any file that it names is read.
-- A link in a test's folder is followed only if it stays inside that folder.
+- A plan's cells are trimmed, and names are then compared exactly, so `Vertical` and `vertical` are two groups. A row that starts with # is a comment, or a spreadsheet's error by the rule above, so a group such as `"#1"` needs quotes.
+- A plan is refused if it has no sweeps, an empty cell before a filled one, or a file name that has a NUL character or an empty, `.` or `..` part. The whole plan is checked before any file that it names is read.
+- A link in a test's folder is followed only if it stays inside that folder, so shared tables have to be copied in. Scans are told apart by name, so a copy or a link counts as another scan.
 - A reading at either end of a band is within it. One that has no margin fills no hole.
 - A test's peaks are found within each sweep, and only then dropped for spacing or count. A tie goes to the lower frequency, and then to the earlier row.

@@ -1,5 +1,5 @@
 # Margins Under an Emission Limit
-`margins` checks a device's radio noise scans against a limit line. It replaces an older C module, which interpolated everything linearly and took the looser limit at steps, and it shows which of that module's passes no longer hold.
+`margins` checks a device's radio noise scans against a limit line, one at a time or as a whole test. It replaces an older C module, which interpolated everything linearly and took the looser limit at steps, and it shows which of that module's passes no longer hold.
 
 Build it with `stet build`, which needs a C compiler. That writes tmp/main, and the folder tmp/main.foreign that has to stay beside it. Everything in examples/ is made up.
 
@@ -24,6 +24,34 @@ Successive frequencies are neighbors only if they're closer together than `--spa
 
 A scan that isn't over the limit is INCOMPLETE, and not a PASS, if it goes beyond a correction table or has no limit anywhere. Readings below or above the whole limit line, or in a declared gap, are counted and don't stop a pass. A scan needn't cover the whole limit line, so its PASS speaks only for the readings in its file.
 
+**`assess`** gives one verdict on a whole test. Its folder holds `plan.csv`, which has a row for each sweep: its group, its scan, and from one to eight correction tables, which are added up. Files are named from the folder, and have to be inside it. A scan can be in only one row.
+
+    group,scan,tables
+    horizontal,h_low.csv,cal/bicon.csv,cal/cable.csv
+    horizontal,h_high.csv,cal/horn.csv,cal/cable.csv,cal/preamp.csv
+    vertical,v.csv,cal/hybrid.csv
+
+Each sweep gets its verdict as in `check`, and the peaks of all of them make one list. Each group also has to cover the whole limit by itself. The example's sweeps are sparse, so its `--step` is far wider than a real test's would be.
+
+    $ ../tmp/main assess speaker --limit limit.csv --spacing 5MHz --step 200MHz --peaks 4
+    speaker: INCOMPLETE
+      h_low.csv (horizontal): PASS
+        3 readings from 30 to 230 MHz
+      h_high.csv (horizontal): PASS
+        4 readings from 400 to 1000 MHz
+      v.csv (vertical): PASS
+        5 readings from 30 to 600 MHz
+      group horizontal: covered
+      group vertical: 1 hole
+        from 600 to 1000 MHz
+      peak MHz   level   limit  margin       group        scan
+           800  34.901  37.000  +2.099  horizontal  h_high.csv
+           120  26.634  30.000  +3.366  horizontal   h_low.csv
+           420  32.472  37.000  +4.528    vertical       v.csv
+           230  24.245  30.000  +5.755  horizontal   h_low.csv
+
+Limit segments that meet or overlap form one band. A hole is a stretch of a band that's wider than `--step`, in which the group has no reading with a margin. A band with no such reading is one hole, however narrow. A group's holes are counted, and the lowest five are listed. The test is FAIL if any sweep fails, PASS if every sweep passes and no group has a hole, and otherwise INCOMPLETE.
+
 **`compare`** also runs the older module, which is in legacy/. It lists each changed margin, with the shares that come from the antenna table, the cable table, the limit's slope and a boundary. Then it lists the lost passes, and `--summary` prints only those.
 
     $ ../tmp/main compare scans/*.csv $TABLES --summary
@@ -39,7 +67,7 @@ A scan that isn't over the limit is INCOMPLETE, and not a PASS, if it goes beyon
 
 | Exit code | Meaning |
 |-|-|
-| 0 | Every scan passes (`check`), or every past pass holds (`compare`). |
+| 0 | Every scan passes (`check`), the test passes (`assess`), or every past pass holds (`compare`). |
 | 1 | At least one doesn't. |
 | 2 | An option or a file is wrong. |
 | 3 | The report couldn't be written, or a change couldn't be explained. |
@@ -47,7 +75,7 @@ A scan that isn't over the limit is INCOMPLETE, and not a PASS, if it goes beyon
 ## Files
 The files are CSV, and a line that starts with # is a comment. Below the header, put a space after the #, since a row such as `#N/A,90` is refused as a spreadsheet's error. A table begins with the scale of its frequency axis, `log` or `linear`. A header may have Hz, kHz or GHz in place of MHz.
 
-    A scan       Antenna or cable    A limit line
+    A scan       A correction table  A limit line
     MHz,dBuV     scale,log           scale,log
     30,8         MHz,dB              from_MHz,to_MHz,from_dB,to_dB
     60,22.5      30,18               30,100,45,30
@@ -67,13 +95,22 @@ These hold for any scan and tables, once they've been read, in any run that does
 - A scan never passes if a corrected reading is over any limit segment that covers it, or if it extends beyond a correction table. Otherwise it does pass, as long as some reading has a limit.
 - At a frequency shared by limit segments, the strictest applies.
 - A level is taken from the rows on either side, on the table's declared scale, and lies between them. At a row, it's that row's level. On a linear scale it's within 0.00051 dB of the straight line. The log formula is only tested.
-- `check` never calls the older module.
+- A corrected reading is the reading plus the level of each of its tables.
+- `check` and `assess` never call the older module.
 
 **Peaks**
 - The worst point is first in the peak list, and listed peaks keep the required spacing.
 - Only peaks are listed, worst first, and a tie goes to the lower frequency. Where a frequency repeats, only its worst reading counts.
 - A peak is left out only if one that ranks above it is listed too close by, or the list is full of such peaks.
 - A reading that has a margin, and no other reading closer to it than the spacing, is always listed, unless the list is full of peaks that are at least as bad.
+
+**Whole tests**
+- Each sweep is judged as a scan is, with its own row's tables. A test fails just if a sweep does, and passes just if every sweep does and no group has a hole.
+- A test never passes if a reading is over any limit segment that covers it, or is beyond one of its own sweep's tables.
+- The bands are just the limit's segments, joined where they meet or overlap. Every group gets exactly the holes that its own readings leave in them, from the lowest up. So in a test that passes, each group has a reading with a margin within `--step` of wherever a limit applies.
+- The whole test's worst point is listed first, and listed peaks keep the spacing, whichever sweeps they come from. The other rules for peaks hold too, with each peak found within its own sweep, and a tie at one frequency going to the earlier row. There, a reading stands alone only if no sweep has another that's closer than the spacing.
+- Reordering the sweeps, or a sweep's tables, never changes a verdict, a reading's margin or a hole. That the same peaks are then listed is only tested.
+- A plan that's accepted has a sweep, and names no scan twice. That it's read as written, and that a good one is accepted, is only tested.
 
 **Changes**
 - The older module is asked about the same scan and tables. Each margin that differs from its answer is listed once, and no other is.
@@ -83,10 +120,10 @@ These hold for any scan and tables, once they've been read, in any run that does
 - `compare` never refuses an answer that follows the older module's known rules. That the C module follows them is only tested.
 
 **The command**
-- Every scan that's named is judged. A run that gives a report exits with 0 just if every scan passes (`check`) or no past pass is lost (`compare`), and otherwise with 1.
-- Each scan's verdict, with its peaks or its changes, is handed to its report, unless you ask for `--summary`. Each lost pass is handed to the summary that ends `compare`'s output.
+- Every scan that's named is judged, and so is every row that's read from a plan. A run that gives a report exits with 0 just if every scan passes (`check`), the test passes (`assess`) or no past pass is lost (`compare`), and otherwise with 1.
+- Each scan's verdict, with its peaks or its changes, is handed to its report, unless you ask for `--summary`. So are a test's verdicts, holes and peaks. Each lost pass is handed to the summary that ends `compare`'s output.
 - If a file is refused or a change can't be explained, no report is printed, and the exit code is neither 0 nor 1.
 
-**Checked on every run:** the shares of a changed margin add up exactly to the change from what the C module returned, and that module's verdict fits its margins. If not, `compare` stops. A log interpolation that fell outside its two rows would crash the program, and never give a level.
+**Checked on every run:** the shares of a changed margin add up exactly to the change from what the C module returned, and that module's verdict fits its margins. If not, `compare` stops. A plan's row has from one to eight tables, and its file names have no empty, `.` or `..` part, or the plan is refused. A log interpolation that fell outside its two rows would crash the program, and never give a level.
 
-**Only tested:** the log formula, reading options and files, wording the reports and joining them (including the order of the rows, the name beside each share, and the counts), whether an error exits with 2 or 3, and the C module.
+**Only tested:** the log formula, reading options and files, finding a plan's files in its folder, wording the reports and joining them (including the order of the rows and groups, which five holes are shown, the name beside each share, and the counts), whether an error exits with 2 or 3, and the C module.

@@ -60,3 +60,25 @@ Past passes that no longer hold: 4 of 5
   scans/router.csv
     230 MHz went from +5.012 to -2.629 dB: antenna table -0.641, boundary -7.000
 END
+
+# This is the test that README.md shows.
+code=0
+"$PROGRAM" assess speaker --limit limit.csv --spacing 5MHz --step 200MHz --peaks 4 > out || code=$?
+[ "$code" = 1 ] || { echo "assess: expected exit code 1, but got $code"; exit 1; }
+diff - out <<'END'
+speaker: INCOMPLETE
+  h_low.csv (horizontal): PASS
+    3 readings from 30 to 230 MHz
+  h_high.csv (horizontal): PASS
+    4 readings from 400 to 1000 MHz
+  v.csv (vertical): PASS
+    5 readings from 30 to 600 MHz
+  group horizontal: covered
+  group vertical: 1 hole
+    from 600 to 1000 MHz
+  peak MHz   level   limit  margin       group        scan
+       800  34.901  37.000  +2.099  horizontal  h_high.csv
+       120  26.634  30.000  +3.366  horizontal   h_low.csv
+       420  32.472  37.000  +4.528    vertical       v.csv
+       230  24.245  30.000  +5.755  horizontal   h_low.csv
+END
