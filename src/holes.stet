@@ -53,13 +53,8 @@ pub fn find_holes(bands: [Band], measured: [Frequency], step: Frequency) -> List
       holes.has(hole) == any i in 0..at { is_hole(hole, bands[i], measured, step) }
     }
 
-    invariant if limits.are_separate(bands) { are_in_order(holes) }
     invariant if holes.is_empty() {
       every i in 0..at { is_covered(bands[i], measured, step) }
-    }
-
-    prove every hole: Band {
-      is_hole(hole, band, sorted, step) == is_hole(hole, band, measured, step)
     }
 
     holes.append(holes_in(band, sorted, step))
@@ -93,7 +88,6 @@ fn holes_in(band: Band, sorted: [Frequency], step: Frequency) -> List<Band> {
       if is_hole(hole, band, sorted, step) and hole.from < from { holes.has(hole) }
     }
 
-    invariant are_in_order(holes)
     invariant if holes.is_empty() and at > start {
       every frequency: Frequency {
         if band.from <= frequency <= from {

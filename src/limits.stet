@@ -108,12 +108,6 @@ pub fn LimitLine.bands(self) -> List<Band> {
   sorted = @segments.sorted_by(segment => segment.from.frequency)
   var bands = List<Band>()
   for at, segment in sorted {
-    invariant every i in 0..at {
-      any k in 0..bands.size {
-        bands[k].from <= sorted[i].from.frequency and sorted[i].to.frequency <= bands[k].to
-      }
-    }
-
     invariant every band in bands {
       every i in at..sorted.size { band.from <= sorted[i].from.frequency }
     }

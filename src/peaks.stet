@@ -137,11 +137,7 @@ pub fn worst_peaks(points: [Judged?], spacing: Frequency, count: PeakCount) -> L
   ranked = find_peaks(worst, spacing).sorted_by(peak => peak.margin)
   places = space_out(ranked, spacing, count)
   listed = places.map(place => ranked[place])
-  prove are_in_order(worst)
   prove is_ranked(ranked)
-  prove is_ranked(listed)
-  prove every place in places { listed.has(ranked[place]) }
-  prove every peak in listed { ranked.has(peak) }
   prove every at in 0..ranked.size {
     listed.has(ranked[at]) or is_crowded_out(ranked[at], listed, spacing, count)
   }

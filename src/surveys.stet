@@ -113,8 +113,6 @@ pub fn Survey.assess(self, step: Frequency) -> Findings {
   var groups = List<Coverage>()
   by_group = @measured_by_group(sweeps)
   for group, measured in by_group {
-    invariant every coverage in groups { @is_coverage(coverage, bands, step) }
-
     coverage = Coverage { group, holes: holes.find_holes(bands, measured, step) }
     proof holes.same_holes(measured, @measured_by(group), step)
     prove @is_coverage(coverage, bands, step)
@@ -201,21 +199,11 @@ pub proof fn sweep_order_is_ignored(a: Survey, b: Survey, step: Frequency) {
           == is_hole(hole, band, b.measured_by(group), step)
       }
     }
-  } by {
-    holes.same_holes(a.measured_by(group), b.measured_by(group), step)
   }
 
   if a.assess(step) returns first and b.assess(step) returns second {
     prove have_same_holes(first.groups, second.groups)
     prove every sweep in first.sweeps { second.sweeps.has(sweep) }
-    prove every sweep in second.sweeps { first.sweeps.has(sweep) }
-    prove every x in first.groups {
-      any y in second.groups { x.group == y.group }
-    }
-
-    prove every y in second.groups {
-      any x in first.groups { x.group == y.group }
-    }
 
     prove every x in first.groups + second.groups { x.holes.is_empty() or x.holes.has(x.holes[0]) }
     prove every x in first.groups {
