@@ -264,7 +264,10 @@ spec fn is_named_as(sweep: Sweep, row: PlanRow) -> Bool {
 
 fn load_sweep(folder: cli.File, row: PlanRow) -> Sweep {
   // A sweep has its own row's group and scan, and each of that row's tables in turn.
-  claim if succeeds { is_named_as(result, row) }
+  claim if succeeds {
+    is_named_as(result, row) and formats.is_in_order(result.readings)
+  }
+
   claim if succeeds {
     any load_inside<List<Point>>(from, name, _) returned got {
       identical(from, folder) and name == row.scan and got == result.readings

@@ -137,6 +137,8 @@ pub fn worst_peaks(points: [Judged?], spacing: Frequency, count: PeakCount) -> L
   ranked = find_peaks(worst, spacing).sorted_by(peak => peak.margin)
   places = space_out(ranked, spacing, count)
   listed = places.map(place => ranked[place])
+
+  // A peak that's earlier in the ranking outranks a later one, so only such a peak crowds it out.
   prove is_ranked(ranked)
   prove every at in 0..ranked.size {
     listed.has(ranked[at]) or is_crowded_out(ranked[at], listed, spacing, count)
@@ -202,12 +204,15 @@ spec fn stands_alone_in(
     }
 }
 
-// Returns up to `count` of all the sweeps' peaks, worst first. Each is found within its own sweep.
+// Returns up to `count` of all the sweeps' peaks, worst first. Each is found within its own sweep,
+// whose points are in order of frequency.
 pub fn worst_of_sweeps(
   sweeps: [Assessment],
   spacing: Frequency,
   count: PeakCount,
 ) -> List<SweepPeak> {
+  proved require every sweep in sweeps { are_in_order(sweep.points) }
+
   // The worst point of any sweep is at the top of the list.
   claim every sweep in sweeps {
     every point in sweep.points {
@@ -279,6 +284,7 @@ pub fn worst_of_sweeps(
 }
 
 fn all_peaks(sweeps: [Assessment], spacing: Frequency) -> List<SweepPeak> {
+  // Callers' proofs need to know that each envelope was worked out.
   claim every sweep in sweeps { envelope(sweep.points) returns _ }
   claim every peak in result {
     is_found_in(sweeps, peak, spacing) and sweeps[peak.sweep].points.has(peak.point)

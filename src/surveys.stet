@@ -61,7 +61,10 @@ spec fn Survey.is_coverage(self, coverage: Coverage, bands: [Band], step: Freque
 pub fn Survey.assess(self, step: Frequency) -> Findings {
   // Each sweep is judged as a scan is, with its own tables.
   claim result.sweeps.size == @sweeps.size
-  claim every i, sweep in @sweeps { result.sweeps[i] == @setup_of(sweep).assess(sweep.readings) }
+  claim every i, sweep in @sweeps {
+    @setup_of(sweep).assess(sweep.readings) returns _
+      and result.sweeps[i] == @setup_of(sweep).assess(sweep.readings)
+  }
 
   // Every group is listed, with just the holes that its own readings leave.
   claim every sweep in @sweeps {
@@ -186,6 +189,7 @@ pub proof fn sweep_order_is_ignored(a: Survey, b: Survey, step: Frequency) {
       and have_same_holes(first.groups, second.groups)
   }
 
+  // Each group measures the same frequencies in either order, so it has the same holes.
   prove every group: Text {
     every frequency: Frequency {
       a.has_margin_at(group, frequency) == b.has_margin_at(group, frequency)
@@ -205,6 +209,7 @@ pub proof fn sweep_order_is_ignored(a: Survey, b: Survey, step: Frequency) {
     prove have_same_holes(first.groups, second.groups)
     prove every sweep in first.sweeps { second.sweeps.has(sweep) }
 
+    // A group that's covered in one order is covered in the other.
     prove every x in first.groups + second.groups { x.holes.is_empty() or x.holes.has(x.holes[0]) }
     prove every x in first.groups {
       every y in second.groups {
