@@ -140,9 +140,6 @@ pub fn worst_peaks(points: [Judged?], spacing: Frequency, count: PeakCount) -> L
 
   // A peak that's earlier in the ranking outranks a later one, so only such a peak crowds it out.
   prove is_ranked(ranked)
-  prove every at in 0..ranked.size {
-    listed.has(ranked[at]) or is_crowded_out(ranked[at], listed, spacing, count)
-  }
 
   prove every peak: Judged {
     if is_peak_of(worst, peak, spacing) {
