@@ -1,21 +1,23 @@
 # Notes
 
 ## Open questions
-- If a plan's row names a table twice, and the sweep outruns it, should the report have one note or two? It has two, since a table that's named twice counts twice.
+- If even the worst point's margin is larger than `--within`, should the peak list be empty? The ticket's cut would leave it out, but SPEC.md and rule 5 say that it always appears, and the ticket doesn't lift that. So it's listed, as the only row.
 
 ## Rules that must always hold
 1. A scan never passes if any of its corrected readings is over the limit.
 2. At a frequency shared by two limit segments, the stricter limit applies.
 3. A scan that extends beyond a correction table can never pass.
 4. Each table is interpolated on the scale that it declares.
-5. The worst point always appears in the peak list. A whole test's worst point is listed first.
+5. The worst point always appears in the peak list, whatever `--within` is. A whole test's worst point is listed first.
 6. Listed peaks keep the required spacing, whichever sweeps they come from.
 7. Every changed margin is explained in full by a correction table, a slope or a boundary.
 8. Declaring a gap never removes or loosens a segment's limit.
 9. No scan is judged against a limit line that has a gap which its file doesn't declare.
-10. A reading that has a margin, and no other reading closer to it than the spacing, is always listed as a peak, unless the list is full of peaks that are at least as bad. In a whole test, the other readings are those of every sweep.
+10. A reading that has a margin, and no other reading closer to it than the spacing, is always listed as a peak, unless the list is full of peaks that are at least as bad, or its margin is larger than `--within`. In a whole test, the other readings are those of every sweep.
 11. A test never passes if any group has a hole, or if any reading is over the limit or beyond one of its own sweep's tables.
 12. Reordering a plan's rows, or a row's tables, never changes a verdict, a margin or a hole.
+13. `--within` never changes a verdict, a note, a hole or an exit code, once its value is accepted.
+14. A peak that's listed without `--within` is still listed with it, if its margin is no larger than the value. No peak is listed that wasn't before.
 
 ## Other rules
 - A level exactly on the limit passes.
@@ -31,12 +33,15 @@
 - A limit file is refused for an undeclared gap of any width, once its frequencies are rounded, even beside a declared gap at either end of the line. The message has the file's last line number, the lowest gap's ends in MHz, and the row to add in the file's own unit.
 - A reading beyond a correction table has no margin, so it's never a peak or the worst point. It stops a pass even where no limit applies.
 - Peaks are picked from the worst reading at each frequency. A peak has a smaller margin than its neighbors, and a flat top counts once. A step as wide as the spacing is like an end of the scan, so equal margins across it are two peaks. Peaks are taken worst first, skipping any that's closer than the spacing to one already listed. A tie goes to the lower frequency.
+- `--within` cuts the list after the peaks are picked. The rows that stay keep their order, and only they and the heading set the columns' widths. Of peaks that tie for the worst margin, only the first is spared.
+- The number in `--within` has to be from 0 to 1000 as it's written, so `-0.0001dB` is refused, and it's then rounded like a level. A space may come before `dB`, as before a frequency's unit.
 - A past result is worked out again by running the older module on the same files. No saved verdicts are read.
 - A margin whose shares cancel exactly hasn't changed, and isn't listed.
 - If any file is refused, no report is printed, even for the other scans.
 - An option can't be given twice, so for `check` and `compare` the losses of several cables have to be added into one table.
 - A plan's cells are trimmed, and names are then compared exactly, so `Vertical` and `vertical` are two groups. A row that starts with # is a comment, or a spreadsheet's error by the rule above, so a group such as `"#1"` needs quotes.
 - A plan is refused if it has no sweeps, an empty cell before a filled one, or a file name that has a NUL character or an empty, `.` or `..` part. The whole plan is checked before any file that it names is read.
+- A table that a row names twice counts twice, and gets two notes if the sweep outruns it.
 - A link in a test's folder is followed only if it stays inside that folder, so shared tables have to be copied in. Scans are told apart by name, so a copy or a link counts as another scan.
 - A reading at either end of a band is within it. One that has no margin fills no hole.
 - A test's peaks are found within each sweep, and only then dropped for spacing or count. A tie goes to the lower frequency, and then to the earlier row.
