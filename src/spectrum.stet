@@ -11,6 +11,9 @@ pub type Level = Decibels where -1000 <= it <= 1000
 // A limit less a reading and up to eight corrections. It's negative if the limit is exceeded.
 pub type Margin = Decibels where -10_000 <= it <= 10_000
 
+// The largest margin that counts as near the limit.
+pub type Cutoff = Decibels where 0 <= it <= 1000
+
 pub data Point { frequency: Frequency, level: Level }
 
 pub data Band { from: Frequency, to: Frequency } where from < to

@@ -1,5 +1,5 @@
 // Reads and writes frequencies and levels.
-import ./spectrum { Decibels, Frequency, Level, Megahertz }
+import ./spectrum { Cutoff, Decibels, Frequency, Level, Megahertz }
 
 pub table Unit | symbol: Str {
   hertz        | "Hz"
@@ -39,6 +39,15 @@ pub fn read_with_unit(text: Str) -> Frequency? {
   }
 
   none
+}
+
+// Reads a cutoff such as 2.5dB.
+pub fn read_cutoff(text: Str) -> Cutoff? {
+  number = (try text.strip_suffix("dB")).trim()
+
+  // The range is tested before rounding, which would let a small negative number pass as 0.
+  written = try number.to_float()
+  if 0 <= written <= 1000 { Cutoff.of(try read_level(number)) } else { none }
 }
 
 pub fn write_frequency(frequency: Frequency, unit: Unit) -> Text {

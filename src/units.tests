@@ -36,3 +36,17 @@ expect [signed(1.5), signed(0), signed(-0.001)] == ["+1.500", "0.000", "-0.001"]
 test "a frequency reads back exactly from any unit" (frequency: Frequency, unit: Unit) {
   expect read_frequency(write_frequency(frequency, unit), unit) == frequency
 }
+
+test "a cutoff is from 0 to 1000 dB, and is rounded like a level" {
+  expect read_cutoff("0dB") == 0 and read_cutoff("1000dB") == 1000
+  expect read_cutoff(each("2.5dB", "2.5 dB", "+2.5dB", "25e-1dB", "2.4995dB", "2.5004dB")) == 2.5
+  expect read_cutoff("2.4994dB") == 2.499 and read_cutoff("0.0004dB") == 0
+}
+
+test "what isn't a cutoff is refused, even if it would round to one" {
+  expect read_cutoff(each("-2dB", "-0.0001dB", "1000.0001dB", "1001dB", "1e300dB")) is none
+  expect read_cutoff(each("", "10", "dB", "10db", "10dBuV", "10dBdB", "2,5dB", "nandB", "infdB"))
+    is none
+}
+
+test "a cutoff reads back" (cutoff: Cutoff) { expect read_cutoff("{cutoff}dB") == cutoff }
