@@ -11,7 +11,7 @@ import ./legacy { Legacy }
 import ./limits { LimitLine }
 import ./peaks { PeakCount }
 import ./reports
-import ./spectrum { Frequency, Point }
+import ./spectrum { Cutoff, Frequency, Point }
 import ./surveys { Survey, Sweep }
 import ./units
 
@@ -30,6 +30,7 @@ data CheckOptions {
   cable: cli.File,       // the cable losses
   spacing: Text,         // the least distance between listed peaks, such as 5MHz
   peaks: PeakCount = 6,  // the most peaks to list
+  within: Text?,         // leave out peaks with a larger margin, such as 10dB, except the worst
 }
 
 data CompareOptions {
@@ -48,7 +49,12 @@ data AssessOptions {
 
 Command is cli.Cli
 CompareOptions is cli.Cli
-CheckOptions is cli.Cli { spacing as "--spacing FREQUENCY" }
+
+CheckOptions is cli.Cli {
+  spacing as "--spacing FREQUENCY"
+  within as "--within MARGIN"
+}
+
 AssessOptions is cli.Cli { spacing as "--spacing FREQUENCY", step as "--step FREQUENCY" }
 
 // What a command prints, and whether all that it looked at is in order.
@@ -67,6 +73,14 @@ fn read_frequency_option(name: Str, value: Str) -> Frequency {
   units.read_with_unit(value) else fail Failure {
     exit_code: bad_input,
     message: "{name} must be a frequency above zero with its unit, such as 120kHz",
+  }
+}
+
+fn read_within_option(value: Text?) -> Cutoff? {
+  text = try value
+  units.read_cutoff(text) else fail Failure {
+    exit_code: bad_input,
+    message: "--within must be a number from 0 to 1000 followed by dB, such as 10dB",
   }
 }
 
@@ -170,6 +184,7 @@ fn check_scans(scans: [cli.File], options: CheckOptions) -> Outcome {
   }
 
   spacing = read_frequency_option("--spacing", options.spacing)
+  cutoff = read_within_option(options.within)
   setup = load_setup(options.antenna, options.cable, options.limit)
 
   var sections = List<Text>(), is_clear = true
@@ -177,7 +192,8 @@ fn check_scans(scans: [cli.File], options: CheckOptions) -> Outcome {
     readings = load_scan(scan)
     assessed = setup.assess(readings)
     worst = peaks.worst_peaks(assessed.points, spacing, options.peaks)
-    sections.push(reports.check_report(name_of(scan), setup, readings, assessed, worst))
+    near = peaks.near_limit(worst, cutoff, peak => peak.margin)
+    sections.push(reports.check_report(name_of(scan), setup, readings, assessed, near))
     if assessed.verdict != :passed { is_clear = false }
   }
 

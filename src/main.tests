@@ -736,3 +736,146 @@ test "a name in a plan can't add a line to the report" with scenarios {
     expect not report.contains("\u{1b}") and report.count("\u{fffd}E") == 6
   })
 }
+
+const check_at_site =
+  "check --limit limit.csv --antenna antenna.csv --cable cable.csv --spacing 5MHz"
+
+// The antenna adds 10 dB, and the cable 2. The limit steps from 40 to 47 at 230 MHz.
+fn with_site(scene: fn()) {
+  antenna = "scale,log\nMHz,dB\n30,10\n1000,10\n"
+  scenarios.run(
+    main,
+    autostart: false,
+    files: [
+      ("limit.csv", "{limit_heading}30,230,40,40\n230,1000,47,47\n"),
+      ("antenna.csv", antenna),
+      ("cable.csv", "scale,log\nMHz,dB\n30,2\n900,2\n"),
+    ],
+    scene,
+  )
+}
+
+test "--within leaves out the far peaks, and the columns fit the rest" with scenarios {
+  with_site(() => {
+    levels = [5, 24, 6, 22, 4, 3, 4, 19, 3, 2, 3, 4, 5, 12, 2]
+    sweep = List.filled_by(levels.size, i => "{100 + i},{levels[i]}\n")
+    write_file("sweep.csv", "MHz,dBuV\n{sweep.join("")}")
+    expect run_command("{check_at_site} sweep.csv --within 10dB") == CommandResult {
+      stdout: """
+        sweep.csv: PASS
+          15 readings from 100 to 114 MHz
+          peak MHz   level   limit  margin
+               101  36.000  40.000  +4.000
+               107  31.000  40.000  +9.000
+
+        """,
+    }
+  })
+}
+
+test "--within cuts final measurements too, and a margin that equals it stays" with scenarios {
+  with_site(() => {
+    write_file("finals.csv", "MHz,dBuV\n50,25.5\n100,25.499\n230,27\n400,32.5\n800,10\n")
+    expect run_command("{check_at_site} finals.csv --within 2.5dB") == CommandResult {
+      stdout: """
+        finals.csv: PASS
+          5 readings from 50 to 800 MHz
+          peak MHz   level   limit  margin
+               230  39.000  40.000  +1.000
+                50  37.500  40.000  +2.500
+               400  44.500  47.000  +2.500
+
+        """,
+    }
+  })
+}
+
+test "--within 0dB keeps what's on or over the limit" with scenarios {
+  with_site(() => {
+    write_file("finals.csv", "MHz,dBuV\n50,28\n100,27.999\n230,31\n400,35.5\n800,10\n")
+    expect run_command("{check_at_site} finals.csv --within 0dB") == CommandResult {
+      exit_code: 1,
+      stdout: """
+        finals.csv: FAIL
+          5 readings from 50 to 800 MHz
+          2 readings over the limit
+          peak MHz   level   limit  margin
+               230  43.000  40.000  -3.000
+               400  47.500  47.000  -0.500
+                50  40.000  40.000   0.000
+
+        """,
+    }
+  })
+}
+
+test "--within still lists six peaks at most, and leaves each scan's notes alone" with scenarios {
+  with_site(() => {
+    write_file("a.csv", "MHz,dBuV\n40,20\n50,21\n60,22\n70,23\n80,24\n90,25\n100,26\n110,5\n")
+    write_file("b.csv", "MHz,dBuV\n20,50\n60,23\n300,15\n950,30\n")
+    expect run_command("{check_at_site} a.csv b.csv --within 10dB") == CommandResult {
+      exit_code: 1,
+      stdout: """
+        a.csv: PASS
+          8 readings from 40 to 110 MHz
+          peak MHz   level   limit  margin
+               100  38.000  40.000  +2.000
+                90  37.000  40.000  +3.000
+                80  36.000  40.000  +4.000
+                70  35.000  40.000  +5.000
+                60  34.000  40.000  +6.000
+                50  33.000  40.000  +7.000
+
+        b.csv: INCOMPLETE
+          4 readings from 20 to 950 MHz
+          1 reading beyond the antenna table, which covers 30 to 1000 MHz
+          2 readings beyond the cable table, which covers 30 to 900 MHz
+          1 reading where no limit applies
+          peak MHz   level   limit  margin
+                60  35.000  40.000  +5.000
+
+        """,
+    }
+  })
+}
+
+test "the worst point is listed even if it's beyond --within, but not a peak that ties with it"
+    with scenarios {
+  with_site(() => {
+    write_file("finals.csv", "MHz,dBuV\n50,10\n100,13\n400,20\n")
+    expect run_command("{check_at_site} finals.csv --within 10dB") == CommandResult {
+      stdout: """
+        finals.csv: PASS
+          3 readings from 50 to 400 MHz
+          peak MHz   level   limit   margin
+               100  25.000  40.000  +15.000
+
+        """,
+    }
+  })
+}
+
+const within_refused = CommandResult {
+  exit_code: 2,
+  stderr: "margins: --within must be a number from 0 to 1000 followed by dB, such as 10dB\n",
+}
+
+test "a bad --within gives no verdict, and compare doesn't take a good one" with scenarios {
+  with_site(() => {
+    write_file("finals.csv", "MHz,dBuV\n50,31\n100,29\n")
+    expect run_command("{check_at_site} finals.csv --within=-2dB") == within_refused
+    write_file("finals.csv", "MHz,dBuV\n50,25\n100,20\n")
+    for option in ["--within 10", "--within -2dB", "--within 1000.001dB", "--within="] {
+      expect run_command("{check_at_site} finals.csv {option}") == within_refused
+    }
+
+    for command in [
+      "{check_at_site} finals.csv --within",
+      "{check_at_site} finals.csv --within 6dB --within 10dB",
+      "compare finals.csv --limit limit.csv --antenna antenna.csv --cable cable.csv --within 6dB",
+    ] {
+      refused = run_command(command)
+      expect refused.exit_code == 2 and refused.stdout == "" and refused.stderr.contains("--within")
+    }
+  })
+}

@@ -1,7 +1,7 @@
 // Picks the worst distinct peaks of a scan, or of several sweeps together. A point is worse if its
 // margin is smaller.
 import ./assessment { Assessment, Judged }
-import ./spectrum { Frequency }
+import ./spectrum { Cutoff, Frequency, Margin }
 
 pub type PeakCount = Int where it >= 1
 
@@ -278,6 +278,14 @@ pub fn worst_of_sweeps(
   }
 
   listed
+}
+
+// Takes peaks that were picked, worst first, and leaves out those whose margin is larger than
+// `cutoff`. The first always stays, since the worst point has to appear in every list.
+pub fn near_limit<T: Copy>(picked: [T], cutoff: Cutoff?, margin_of: fn(T) -> Margin) -> List<T> {
+  widest = cutoff else return copy picked
+  near = picked.count(peak => margin_of(peak) <= widest)
+  copy picked.first_items(max(near, 1))
 }
 
 fn all_peaks(sweeps: [Assessment], spacing: Frequency) -> List<SweepPeak> {

@@ -104,6 +104,18 @@ test "only the worst reading at each frequency decides the peaks" (
     == worst_peaks(one_sweep, Megahertz(spacing), count)
 }
 
+fn kept(margins: [Margin], cutoff: Cutoff?) -> List<Margin> {
+  near_limit(margins, cutoff, margin => margin)
+}
+
+test "a cutoff keeps the margins that are no larger, and always the worst" {
+  expect kept([-3, 0, 2.5, 2.5, 2.501], 2.5) == [-3, 0, 2.5, 2.5]
+  expect kept([3, 3, 4], 2.999) == [3] and kept([3, 3, 4], 3) == [3, 3]
+  expect kept([], 0).is_empty()
+}
+
+expect kept([1, 10_000], none) == [1, 10_000]
+
 // Returns each listed peak's sweep and frequency.
 fn merged(
   sweeps: [List<Int?>],
