@@ -45,6 +45,7 @@ data AssessOptions {
   spacing: Text,  // the least distance between listed peaks, such as 5MHz
   step: Text,  // the widest step between a group's readings that isn't a hole, such as 60kHz
   peaks: PeakCount = 6,  // the most peaks to list
+  within: Text?,  // leave out peaks with a larger margin, such as 10dB, except the worst
 }
 
 Command is cli.Cli
@@ -55,7 +56,11 @@ CheckOptions is cli.Cli {
   within as "--within MARGIN"
 }
 
-AssessOptions is cli.Cli { spacing as "--spacing FREQUENCY", step as "--step FREQUENCY" }
+AssessOptions is cli.Cli {
+  spacing as "--spacing FREQUENCY"
+  step as "--step FREQUENCY"
+  within as "--within MARGIN"
+}
 
 // What a command prints, and whether all that it looked at is in order.
 type Outcome { report: Text, is_clear: Bool }
@@ -355,6 +360,7 @@ fn assess_folder(folder: cli.File, options: AssessOptions) -> Outcome {
 
   spacing = read_frequency_option("--spacing", options.spacing)
   step = read_frequency_option("--step", options.step)
+  cutoff = read_within_option(options.within)
   plan = load_inside(folder, "plan.csv", formats.read_plan)
   limit = load(options.limit, formats.read_limit)
 
@@ -372,7 +378,8 @@ fn assess_folder(folder: cli.File, options: AssessOptions) -> Outcome {
   survey = Survey { limit, sweeps }
   findings = survey.assess(step)
   worst = peaks.worst_of_sweeps(findings.sweeps, spacing, options.peaks)
-  report = reports.survey_report(name_of(folder), survey, findings, worst)
+  near = peaks.near_limit(worst, cutoff, peak => peak.point.margin)
+  report = reports.survey_report(name_of(folder), survey, findings, near)
   Outcome { report, is_clear: findings.verdict == :passed }
 }
 

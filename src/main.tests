@@ -879,3 +879,100 @@ test "a bad --within gives no verdict, and compare doesn't take a good one" with
     }
   })
 }
+
+test "--within cuts a test's peaks, and a name that's cut doesn't widen a column" with scenarios {
+  with_unit(() => {
+    write_plan(["horizontal,horizontal.csv,antenna.csv", "vertical,v.csv,antenna.csv"])
+    write_file("unit/horizontal.csv", "MHz,dBuV\n30,10\n232,32\n500,20\n750,21\n1000,22\n")
+    write_file("unit/v.csv", "MHz,dBuV\n30,24\n230,28\n500,33\n750,15\n1000,12\n")
+    write_file("unit/antenna.csv", "scale,log\nMHz,dB\n30,10\n1000,10\n")
+    expect run_command("{assess} --step 300MHz --peaks 100 --within 6dB") == CommandResult {
+      stdout: """
+        unit: PASS
+          horizontal.csv (horizontal): PASS
+            5 readings from 30 to 1000 MHz
+          v.csv (vertical): PASS
+            5 readings from 30 to 1000 MHz
+          group horizontal: covered
+          group vertical: covered
+          peak MHz   level   limit  margin     group   scan
+               230  38.000  40.000  +2.000  vertical  v.csv
+               500  43.000  47.000  +4.000  vertical  v.csv
+                30  34.000  40.000  +6.000  vertical  v.csv
+
+        """,
+    }
+  })
+}
+
+test "--within leaves a test's notes and holes alone" with scenarios {
+  with_unit(() => {
+    write_plan(["h,h.csv,antenna.csv", "v,v.csv,antenna.csv,pad.csv,pad.csv"])
+    write_file("unit/h.csv", "MHz,dBuV\n30,21\n330,20\n630,34\n930,20\n")
+    write_file("unit/v.csv", "MHz,dBuV\n30,10\n300,26\n600,20\n")
+    write_file("unit/antenna.csv", "scale,log\nMHz,dB\n30,10\n1000,10\n")
+    write_file("unit/pad.csv", "scale,log\nMHz,dB\n30,3\n500,3\n")
+    expect run_command("{assess} --step 300MHz --within 10dB") == CommandResult {
+      exit_code: 1,
+      stdout: """
+        unit: INCOMPLETE
+          h.csv (h): PASS
+            4 readings from 30 to 930 MHz
+          v.csv (v): INCOMPLETE
+            3 readings from 30 to 600 MHz
+            1 reading beyond the pad.csv table, which covers 30 to 500 MHz
+            1 reading beyond the pad.csv table, which covers 30 to 500 MHz
+          group h: covered
+          group v: 1 hole
+            from 300 to 1000 MHz
+          peak MHz   level   limit  margin  group   scan
+               630  44.000  47.000  +3.000      h  h.csv
+               300  42.000  47.000  +5.000      v  v.csv
+                30  31.000  40.000  +9.000      h  h.csv
+
+        """,
+    }
+  })
+}
+
+test "a test's worst point is listed even if it's beyond --within" with scenarios {
+  with_unit(() => {
+    write_plan(["h,h.csv,zero.csv", "v,v.csv,zero.csv"])
+    write_file("unit/h.csv", "MHz,dBuV\n30,20\n")
+    write_file("unit/v.csv", "MHz,dBuV\n100,25\n400,30\n")
+    expect run_command("{assess} --step 1GHz --within 10dB") == CommandResult {
+      stdout: """
+        unit: PASS
+          h.csv (h): PASS
+            1 reading from 30 to 30 MHz
+          v.csv (v): PASS
+            2 readings from 100 to 400 MHz
+          group h: covered
+          group v: covered
+          peak MHz   level   limit   margin  group   scan
+               100  25.000  40.000  +15.000      v  v.csv
+
+        """,
+    }
+  })
+}
+
+test "a bad --within gives no verdict on a test" with scenarios {
+  with_unit(() => {
+    write_plan(["h,h.csv,zero.csv"])
+    write_file("unit/h.csv", "MHz,dBuV\n30,0\n")
+    for value in ["10", "-2dB"] {
+      expect run_command("{assess} --step 1GHz --within {value}") == within_refused
+    }
+  })
+}
+
+test "the help describes --within, for the commands that take it" with scenarios {
+  with_unit(() => {
+    for command in ["check", "assess"] {
+      expect run_command("{command} --help").stdout.contains("--within MARGIN")
+    }
+
+    expect not run_command("compare --help").stdout.contains("--within")
+  })
+}
