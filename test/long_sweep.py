@@ -92,6 +92,10 @@ assert code == 1
 for peak, expected in zip(peaks, sorted(new.values())[:5000], strict=True):
     assert abs(float(peak[3]) - expected) <= TOLERANCE, peak
 
+code, near = run("check", "scan", "--spacing", f"{STEP}Hz", "--peaks", "5000", "--within", "0.5dB")
+assert code == 1 and 1 < len(near) < len(peaks)
+assert near == [peak for peak in peaks if float(peak[3]) <= 0.5]
+
 code, changes = run("compare", "scan")
 assert code == 0
 for cell, was, now, *shares in changes:

@@ -97,7 +97,7 @@ def holes_of(segments, measured, step):
         yield from ((a, b) for a, b in zip(marks, marks[1:]) if b - a > step or not within)
 
 
-def expected_report(plan, scans, tables, limit, spacing, step, count):
+def expected_report(plan, scans, tables, limit, spacing, step, count, within=math.inf):
     lines, verdicts, measured, candidates = [], [], {}, []
     for row, (group, scan, *names) in enumerate(plan):
         verdict, notes, worst = judge_sweep(scans[scan], names, tables, limit)
@@ -112,13 +112,17 @@ def expected_report(plan, scans, tables, limit, spacing, step, count):
         lines.append(f"group {group}: {counted(len(holes), 'hole') if holes else 'covered'}")
         lines += [f"  from {megahertz(a)} to {megahertz(b)} MHz" for a, b in holes[:5]]
 
+    picked = []
+    while candidates and len(picked) < count:
+        picked.append(min(candidates))
+        candidates = [other for other in candidates if abs(other[1] - picked[-1][1]) >= spacing]
+
     rows = [["peak MHz", "level", "limit", "margin", "group", "scan"]]
-    while candidates and len(rows) <= count:
-        margin, frequency, row, level, allowed = min(candidates)
+    near = picked[:1] + [peak for peak in picked[1:] if peak[0] <= within]
+    for margin, frequency, row, level, allowed in near:
         levels = [f"{level / 1000:.3f}", f"{allowed / 1000:.3f}"]
         signed = f"{margin / 1000:+.3f}" if margin else "0.000"
         rows.append([megahertz(frequency), *levels, signed, *plan[row][:2]])
-        candidates = [other for other in candidates if abs(other[1] - frequency) >= spacing]
     if len(rows) > 1:
         widths = [max(map(len, column)) for column in zip(*rows)]
         lines += ["  ".join(map(str.rjust, row, widths)) for row in rows]
@@ -143,9 +147,11 @@ def write_files(scans, tables, limit):
         write(f"unit/{name}", "kHz,dBuV", ((f, level / 1000) for f, level in rows))
 
 
-def assess(plan, spacing, step, count):
+def assess(plan, spacing, step, count, within=None):
     write("unit/plan.csv", "group,scan,tables", plan)
     options = f"--limit limit --spacing {spacing}kHz --step {step}kHz --peaks {count}".split()
+    if within is not None:
+        options += ["--within", f"{within / 1000}dB"]
     command = [os.environ["PROGRAM"], "assess", "unit", *options]
     done = subprocess.run(command, capture_output=True, text=True)
     assert done.returncode == (0 if done.stdout.startswith("unit: PASS\n") else 1), done
@@ -175,8 +181,8 @@ def small_segment():
 
 
 # There are few frequencies and levels, so that ties, repeats and shared ends are common.
-seen = []
-for _ in range(400):
+seen, cuts = [], []
+for case in range(400):
     tables = {f"cal/t{i}": small_table() for i in range(3)}
     limit = (rng.choice(["log", "linear"]), [small_segment() for _ in range(rng.randint(1, 4))])
     scans = {
@@ -191,10 +197,18 @@ for _ in range(400):
     assert report == expected, f"{plan}\n{report}\n{expected}"
     seen.append(report.partition("\n")[0])
 
+    within = case % 12 * 1000
+    cut = assess(plan, *options, within)
+    assert cut == expected_report(plan, scans, tables, limit, *options, within), (plan, within, cut)
+    assert cut.partition("peak MHz")[0].rstrip() == report.partition("peak MHz")[0].rstrip()
+    if cut != report:
+        cuts.append("near" if float(cut.split()[-3]) * 1000 <= within else "worst only")
+
     reordered = [row[:2] + rng.sample(row[2:], len(row) - 2) for row in rng.sample(plan, len(plan))]
     assert without_order(assess(reordered, *options)) == without_order(report), (plan, reordered)
 
 assert all(seen.count(f"unit: {word}") >= 40 for word in ("PASS", "FAIL", "INCOMPLETE"))
+assert cuts.count("near") >= 40 and cuts.count("worst only") >= 20
 
 # Eight sweeps of 250,000 readings, with eight tables each. Each group's four sweeps interleave.
 tables = {"cal/pad": ("log", [(1, 1000), (2_000_000, 1000)])}
@@ -212,6 +226,14 @@ assert report.startswith("unit: PASS\n") and report.endswith("""
    801.003  40.000  40.000    0.000      v    s7
    401.002  39.000  40.000   +1.000      h    s2
          1  14.000  40.000  +26.000      h    s0
+"""), report
+
+report = assess(plan, 5000, 1, 1000, within=10_000)
+assert report.startswith("unit: PASS\n") and report.endswith("""
+  group v: covered
+  peak MHz   level   limit  margin  group  scan
+   801.003  40.000  40.000   0.000      v    s7
+   401.002  39.000  40.000  +1.000      h    s2
 """), report
 
 report = assess(plan[:7], 5000, 1, 3)
