@@ -81,6 +81,10 @@ fn read_frequency_option(name: Str, value: Str) -> Frequency {
   }
 }
 
+spec fn asked_cutoff(within: Text?) -> Cutoff? {
+  if within is some(text) { units.read_cutoff(text) } else { none }
+}
+
 fn read_within_option(value: Text?) -> Cutoff? {
   text = try value
   units.read_cutoff(text) else fail Failure {
@@ -172,13 +176,26 @@ fn check_scans(scans: [cli.File], options: CheckOptions) -> Outcome {
       and count == options.peaks
   }
 
-  // Every scan gets a report, which is written from its own verdict and peaks.
+  // Every scan gets a report, which is written from its own verdict and peaks. `--within` cuts the
+  // peaks, and nothing else.
   claim before reports.check_report(_, _, _, reported, listed) {
     last Setup.assess returned assessed
       and assessed == reported
       and last peaks.worst_peaks(points, _, _) returned picked
       and points == assessed.points
-      and picked == listed
+      and peaks.is_cut_from(
+        listed,
+        picked,
+        picked.map(peak => peak.margin),
+        asked_cutoff(options.within),
+      )
+  }
+
+  // No cutoff hides the worst point.
+  claim before reports.check_report(_, _, _, reported, listed) {
+    every point in reported.points {
+      if point is some(judged) { listed.size > 0 and listed[0].margin <= judged.margin }
+    }
   }
 
   claim after Setup.assess returned assessed { reports.check_report(assessed: assessed) called }
@@ -344,12 +361,27 @@ fn assess_folder(folder: cli.File, options: AssessOptions) -> Outcome {
   }
 
   // The report is written from those findings and peaks, and the exit code follows their verdict.
+  // `--within` cuts the peaks, and nothing else.
   claim before reports.survey_report(_, surveyed, reported, listed) {
     last Survey.assess(survey, _) returned findings
       and survey == surveyed
       and findings == reported
       and last peaks.worst_of_sweeps returned picked
-      and picked == listed
+      and peaks.is_cut_from(
+        listed,
+        picked,
+        picked.map(peak => peak.point.margin),
+        asked_cutoff(options.within),
+      )
+  }
+
+  // No cutoff hides the worst point of any sweep.
+  claim before reports.survey_report(_, _, reported, listed) {
+    every sweep in reported.sweeps {
+      every point in sweep.points {
+        if point is some(judged) { listed.size > 0 and listed[0].point.margin <= judged.margin }
+      }
+    }
   }
 
   claim if succeeds {

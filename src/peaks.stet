@@ -280,9 +280,32 @@ pub fn worst_of_sweeps(
   listed
 }
 
+// `listed` is the top of `picked`, in the same order. It has the first peak, and just those others
+// whose margin is no larger than the cutoff, if there is one. `margins` are those of `picked`.
+pub spec fn is_cut_from<T: Exact>(
+  listed: [T],
+  picked: [T],
+  margins: [Margin],
+  cutoff: Cutoff?,
+) -> Bool {
+  listed.size <= picked.size and listed == picked[..listed.size] and every i, margin in margins {
+    (i < listed.size) == (i == 0 or if cutoff is some(widest) { margin <= widest } else { true })
+  }
+}
+
 // Takes peaks that were picked, worst first, and leaves out those whose margin is larger than
 // `cutoff`. The first always stays, since the worst point has to appear in every list.
-pub fn near_limit<T: Copy>(picked: [T], cutoff: Cutoff?, margin_of: fn(T) -> Margin) -> List<T> {
+pub fn near_limit<T: Copy + Equal>(
+  picked: [T],
+  cutoff: Cutoff?,
+  margin_of: fn(T) -> Margin,
+) -> List<T> {
+  proved require every j in 0..picked.size {
+    every i in 0..j { margin_of(picked[i]) <= margin_of(picked[j]) }
+  }
+
+  claim is_cut_from(result, picked, picked.map(margin_of), cutoff)
+
   widest = cutoff else return copy picked
   near = picked.count(peak => margin_of(peak) <= widest)
   copy picked.first_items(max(near, 1))
