@@ -22,6 +22,16 @@ Build it with `stet build`, which needs a C compiler. That writes tmp/main, and 
 
 Successive frequencies are neighbors only if they're closer together than `--spacing`, so each reading in a list of final measurements can be a peak. For a sweep, set the spacing wider than the sweep's step, or the flanks of an emission will be listed too.
 
+`--within` lists only the peaks that come near the limit, for `check` or `assess`. It takes a number from 0 to 1000 followed by `dB`. The peaks are picked as usual, so raise `--peaks` to see more than six, and then those with a larger margin are left out. **The worst point is always listed,** so if nothing comes that near, it's the only row. Verdicts, notes, holes and the exit code don't change.
+
+    $ ../tmp/main check scans/router.csv $TABLES --spacing 5MHz --peaks 100 --within 12.5dB
+    scans/router.csv: FAIL
+      8 readings from 30 to 900 MHz
+      1 reading over the limit
+      peak MHz   level   limit   margin
+           230  32.629  30.000   -2.629
+           900  24.659  37.000  +12.341
+
 A scan that isn't over the limit is INCOMPLETE, and not a PASS, if it goes beyond a correction table or has no limit anywhere. Readings below or above the whole limit line, or in a declared gap, are counted and don't stop a pass. A scan needn't cover the whole limit line, so its PASS speaks only for the readings in its file.
 
 **`assess`** gives one verdict on a whole test. Its folder holds `plan.csv`, which has a row for each sweep: its group, its scan, and from one to eight correction tables, which are added up. Files are named from the folder, and have to be inside it. A scan can be in only one row.
@@ -101,8 +111,9 @@ These hold for any scan and tables, once they've been read, in any run that does
 **Peaks**
 - The worst point is first in the peak list, and listed peaks keep the required spacing.
 - Only peaks are listed, worst first, and a tie goes to the lower frequency. Where a frequency repeats, only its worst reading counts.
-- A peak is left out only if one that ranks above it is listed too close by, or the list is full of such peaks.
-- A reading that has a margin, and no other reading closer to it than the spacing, is always listed, unless the list is full of peaks that are at least as bad.
+- Without `--within`, a peak is left out only if one that ranks above it is listed too close by, or the list is full of such peaks.
+- A reading that has a margin, and no other reading closer to it than the spacing, is always listed, unless the list is full of peaks that are at least as bad, or its margin is larger than `--within`.
+- `--within` keeps the first peak, and just those others whose margin is no larger than its value, in the same order. It adds none, and changes no verdict, hole or exit code. That the notes stay the same is only tested.
 
 **Whole tests**
 - Each sweep is judged as a scan is, with its own row's tables. A test fails just if a sweep does, and passes just if every sweep does and no group has a hole.

@@ -41,6 +41,17 @@ scans/router.csv: FAIL
         30  26.500  45.000  +18.500
 END
 
+# This is the shorter report that README.md shows.
+expect_exit 1 check scans/router.csv --spacing 5MHz --peaks 100 --within 12.5dB
+diff - out <<'END'
+scans/router.csv: FAIL
+  8 readings from 30 to 900 MHz
+  1 reading over the limit
+  peak MHz   level   limit   margin
+       230  32.629  30.000   -2.629
+       900  24.659  37.000  +12.341
+END
+
 expect_exit 2 check missing.csv --spacing 5MHz
 
 expect_exit 0 compare scans/kettle.csv scans/drill.csv
