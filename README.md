@@ -94,47 +94,59 @@ The files are CSV, and a line that starts with # is a comment. Below the header,
 A limit line's rows may be in any order, but from its lowest frequency to its highest they have to meet or overlap, or the file is refused. Where a gap is meant, declare it with `none` for both levels, as in `230,231,none,none`. It sets no limit and lifts none, so a segment that it touches or overlaps still applies. A limit line needs at least one row that has levels.
 
 ## What's proved
-These hold for any scan and tables, once they've been read, in any run that doesn't crash.
+These rules hold for any scans and tables, in any run that doesn't crash. The proofs start once the files and options have been read, and stop where the results are handed over to be written as a report. What lies outside them is listed at the end.
 
 **Limit lines**
 - No scan is judged against a limit line with a gap that isn't declared, however narrow. So a reading has no limit only in a declared gap, or below or above the whole line.
 - A line is refused for a gap only if it has one, and the lowest is picked for the message.
-- Declaring a gap never removes or loosens a segment's limit. Telling a file's gap rows from its segments is only tested.
+- Declaring a gap never removes or loosens a segment's limit.
+- At a frequency shared by limit segments, the strictest applies.
 
 **Verdicts**
 - A scan never passes if a corrected reading is over any limit segment that covers it, or if it extends beyond a correction table. Otherwise it does pass, as long as some reading has a limit.
-- At a frequency shared by limit segments, the strictest applies.
-- A level is taken from the rows on either side, on the table's declared scale, and lies between them. At a row, it's that row's level. On a linear scale it's within 0.00051 dB of the straight line. The log formula is only tested.
 - A corrected reading is the reading plus the level of each of its tables.
+- At a row of a table, or an end of a segment, the level is the one that's written there. In between, it's worked out from the two ends, on the declared scale. On a linear scale it's within 0.00051 dB of the straight line.
 - `check` and `assess` never call the older module.
 
 **Peaks**
+
+A peak is a reading with a smaller margin than its neighbors, and a flat top counts once. A reading that's beyond a correction table, or has no limit, has no margin. So it's never a peak or the worst point, however loud it is.
 - The worst point is first in the peak list, and listed peaks keep the required spacing.
 - Only peaks are listed, worst first, and a tie goes to the lower frequency. Where a frequency repeats, only its worst reading counts.
-- Without `--within`, a peak is left out only if one that ranks above it is listed too close by, or the list is full of such peaks.
+- Without `--within`, a peak is left out only if one that ranks above it is listed closer than the spacing, or the list is full of peaks that rank above it.
 - A reading that has a margin, and no other reading closer to it than the spacing, is always listed, unless the list is full of peaks that are at least as bad, or its margin is larger than `--within`.
-- `--within` keeps the first peak, and just those others whose margin is no larger than its value, in the same order. It adds none, and changes no verdict, hole or exit code. That the notes stay the same is only tested.
+- `--within` keeps the first peak, and every other listed peak whose margin is no larger than its value, in the same order. It leaves out the rest, adds none, and changes no verdict, hole or exit code.
 
 **Whole tests**
-- Each sweep is judged as a scan is, with its own row's tables. A test fails just if a sweep does, and passes just if every sweep does and no group has a hole.
+- Each sweep is judged as a scan is, with its own row's tables. A test fails if a sweep does. It passes if every sweep does and no group has a hole. Otherwise it's incomplete.
 - A test never passes if a reading is over any limit segment that covers it, or is beyond one of its own sweep's tables.
-- The bands are just the limit's segments, joined where they meet or overlap. Every group gets exactly the holes that its own readings leave in them, from the lowest up. So in a test that passes, each group has a reading with a margin within `--step` of wherever a limit applies.
-- The whole test's worst point is listed first, and listed peaks keep the spacing, whichever sweeps they come from. The other rules for peaks hold too, with each peak found within its own sweep, and a tie at one frequency going to the earlier row. There, a reading stands alone only if no sweep has another that's closer than the spacing.
-- Reordering the sweeps, or a sweep's tables, never changes a verdict, a reading's margin or a hole. That the same peaks are then listed is only tested.
-- A plan that's accepted has a sweep, and names no scan twice. That it's read as written, and that a good one is accepted, is only tested.
+- The bands are the limit's segments, joined where they meet or overlap. Every group gets exactly the holes that its own readings leave in them, from the lowest up. So in a test that passes, each group has a reading with a margin within `--step` of wherever a limit applies.
+- The rules for peaks hold for all the sweeps together: the whole test's worst point is first, and the spacing applies between sweeps too. Each peak is found within its own sweep, and a tie at one frequency goes to the earlier row.
+- Reordering the sweeps, or a sweep's tables, never changes a verdict, a reading's margin or a hole.
+- A plan that's accepted has a sweep, and no scan's name is in it twice. A copy or a link under another name counts as another scan.
 
 **Changes**
 - The older module is asked about the same scan and tables. Each margin that differs from its answer is listed once, and no other is.
-- A changed margin is either withdrawn, for a reading beyond a table, or divided into shares. A table's or the slope's share is the difference that its declared scale makes. A boundary's is the drop from the looser limit to the stricter.
+- A reading that's beyond a table loses its margin. Any other change is divided into shares. A table's or the slope's share is the difference that its declared scale makes. A boundary's is the drop from the looser limit to the stricter.
 - A table is blamed only between two rows on a log scale, and the slope only inside a sloped segment on a log scale. A boundary is blamed only where two segments share the frequency, and only for a loss.
-- A past pass is lost just if a reading is now over the limit or beyond a table. If any is over the limit, the change that's picked as the reason has the scan's worst margin.
-- `compare` never refuses an answer that follows the older module's known rules. That the C module follows them is only tested.
+- A past pass is lost if a reading is now over the limit or beyond a table, and otherwise it holds. If readings are over the limit, the worst is picked as the reason.
+- If the older module follows its known rules, `compare` can explain every change.
 
 **The command**
-- Every scan that's named is judged, and so is every row that's read from a plan. A run that gives a report exits with 0 just if every scan passes (`check`), the test passes (`assess`) or no past pass is lost (`compare`), and otherwise with 1.
-- Each scan's verdict, with its peaks or its changes, is handed to its report, unless you ask for `--summary`. So are a test's verdicts, holes and peaks. Each lost pass is handed to the summary that ends `compare`'s output.
+- Every scan that's named is judged, and so is every sweep that's read from a plan.
+- A run that gives a report exits with 0 if every scan passes (`check`), the test passes (`assess`) or no past pass is lost (`compare`), and otherwise with 1.
+- Every verdict is handed over for the report, with its peaks, holes or changes, unless you ask for `--summary`. Every lost pass is handed over for the summary that ends `compare`'s output.
 - If a file is refused or a change can't be explained, no report is printed, and the exit code is neither 0 nor 1.
 
-**Checked on every run:** the shares of a changed margin add up exactly to the change from what the C module returned, and that module's verdict fits its margins. If not, `compare` stops. A plan's row has from one to eight tables, and its file names have no empty, `.` or `..` part, or the plan is refused. A log interpolation that fell outside its two rows would crash the program, and never give a level.
+**Checked on every run**
+- The shares of a changed margin add up exactly to the change, and the older module's verdict fits its margins. If not, `compare` stops.
+- A plan's row has from one to eight tables, and its file names have no empty, `.` or `..` part. If not, the plan is refused.
+- A level on a log scale lies between the levels on either side. If not, the program crashes.
 
-**Only tested:** the log formula, reading options and files, finding a plan's files in its folder, wording the reports and joining them (including the order of the rows and groups, which five holes are shown, the name beside each share, and the counts), whether an error exits with 2 or 3, and the C module.
+**Only tested**
+- The log formula. On a log scale, the rules above take its levels on trust, so the margins and verdicts between rows depend on it.
+- Reading options and files, and finding a plan's files. That includes accepting a good file, and telling segments, declared gaps and comments apart. A row that's taken for a comment is skipped without warning, so in a plan, a group such as `"#2"` needs its quotes.
+- Writing the reports: that they show all that was handed over, in order and under the right names, with the right notes and counts, and the lowest five holes. That `--within` changes no note is part of this.
+- That reordering a plan lists the same peaks.
+- Whether an error exits with 2 or 3.
+- The older module, and that it follows its known rules. It was written from the spec, since the lab's source wasn't supplied.
