@@ -51,3 +51,27 @@ Each of these follows README.md or NOTES.md, and could still hurt a user. The wo
 3. **One measurement can cover two groups.** If the vertical scan is a link to the horizontal one, both groups are "covered" and the test passes. Should two scans with the same readings get a note?
 4. **`--within` can look complete when it isn't.** Of nine separate readings 1 dB under the limit, `--within 10dB` lists six, with no sign that `--peaks` cut off the rest. The ticket asked for that, but someone could take it for all the emissions within 10 dB.
 5. **`compare` doesn't run the lab's own module.** NOTES.md says that legacy/ was written from the spec, and that no saved verdicts are read. So its "past passes" may not be those that the lab issued. I couldn't try this, and it needs checking against some real old reports.
+
+## 2027-01-09, second review, at 1c09ca9
+No new bug. The code is as it was for the review above, so its two bugs and five questions are still open.
+
+**Tried,** where that review didn't look:
+- **Exact halves.** 80,000 readings, in every unit and both notations, were rounded as exact decimals would be, with halves away from zero. `compare` explained every change on 1,500 random setups at the ends of the allowed frequencies and levels.
+- **Size.** `compare` took 19 s on 20 million readings, 1.5 s on 5,000 scans, and 10 s on 250,000 readings with 10,000 limit segments. Two million readings took under 2 s when reversed, tied or all at one frequency. The slowest run was 55 s and 3.3 GB, for a plan of 720 sweeps that each name a table of 100,001 rows three times. With 1,601 rows it took 0.7 s.
+- **Text and names.** Stray CRs, NULs, bad quotes, numbers that overflow, other encodings, file names that aren't UTF-8, folders with `.` and `..` in their paths, and odd options.
+- **Running it.** Sixteen `compare`s at once, closed standard streams, no main.foreign, a table replaced during a run, and a report piped back in. The tickets' 24 cases still give their answers.
+
+### For the owner to decide
+README.md or NOTES.md allows each of these, or doesn't say. The worst is first. The tables, limit and spacing are as in the review above, unless given.
+
+1. **A spreadsheet's error with a space in it is taken for a comment, so a scan can pass.** The scan rows `30,1` and `#VALEUR !,90` give PASS, exit code 0 and no warning, though `#VALEUR!,90` is refused. With `#REF !,1000,37,37` as the limit's second row, 90 dBuV at 500 MHz passes. With the plan row `#REF !,v.csv,t.csv`, a sweep 60 dB over the limit drops out, and the test passes. NOTES.md refuses only # joined to *one* word. I recall that French LibreOffice spells its errors with that space, but couldn't check it here. Should these rows be refused too?
+2. **`compare --summary` gives the all-clear when it had nothing to compare.** A reading of 35 dBuV at 230 MHz is a lost pass. If the limit's header says kHz by mistake, no limit applies to it, and the whole output is "Past passes that no longer hold: 0 of 0", with exit code 0. Without `--summary` it says "was FAIL", though nothing was over a limit. Should the summary name the scans that it didn't count as past passes?
+3. **A failure can go unlisted though it's further than the spacing from every listed peak.** Final measurements of 45, 44, 43 and 42 dBuV at 100, 104, 108 and 112 MHz give "4 readings over the limit", but only 100 MHz is listed, even with `--peaks 100`. Each is hidden by its neighbor, so 112 MHz, which is 12 dB over, is missing. That's the rule that was asked for. Should README.md say to set the spacing below the closest pair in such a list?
+4. **A loud reading just beyond a table is never shown.** If the cable table ends at 930 MHz, readings of 1 dBuV at 100 MHz and 90 dBuV at 950 MHz give INCOMPLETE, with +29 dB as the worst margin. The note counts one reading beyond the table, but nothing says that it's 53 dB over the limit before correction. Should the note give the loudest?
+5. **Where segments overlap, a slope that no longer applies gets some of the blame.** With the log limit rows `30,300,70,50` and `80,200,40,40`, 45 dBuV at 100 MHz "went from +19.815 to -5.000 dB: slope -5.273, boundary -19.542". The limit there is the flat one, and a linear scale gives the same two margins. That fits README.md's account of shares, but NOTES.md says of an overlap that "the change counts as a boundary's". Should all of it?
+6. **Smaller things.**
+   - A scan that's named twice counts twice in `compare`, as "2 of 2".
+   - A table that's replaced while `assess` runs can give two sweeps different corrections under one name, without warning.
+   - A file with a Windows-1252 `µ`, even in a comment, is refused with no line number. README.md doesn't say that files have to be UTF-8.
+   - A link that leaves a test's folder is rightly refused, but the message tells the user to edit package.stet.
+   - `--summary` can be given twice, harmlessly, though NOTES.md says that no option can.
