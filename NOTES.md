@@ -1,7 +1,7 @@
 # Notes
 
 ## Open questions
-- If even the worst point's margin is larger than `--within`, should the peak list be empty? The ticket's cut would leave it out, but SPEC.md and rule 5 say that it always appears, and the ticket doesn't lift that. So it's listed, as the only row.
+None.
 
 ## Rules that must always hold
 1. A scan never passes if any of its corrected readings is over the limit.
@@ -38,7 +38,7 @@
 - A past result is worked out again by running the older module on the same files. No saved verdicts are read.
 - A margin whose shares cancel exactly hasn't changed, and isn't listed.
 - If any file is refused, no report is printed, even for the other scans.
-- An option can't be given twice, so for `check` and `compare` the losses of several cables have to be added into one table.
+- An option that takes a value can't be given twice, so for `check` and `compare` the losses of several cables have to be added into one table. Repeating `--summary` is harmless.
 - A plan's cells are trimmed, and names are then compared exactly, so `Vertical` and `vertical` are two groups. A row that starts with # is a comment, or a spreadsheet's error by the rule above, so a group such as `"#1"` needs quotes.
 - A plan is refused if it has no sweeps, an empty cell before a filled one, or a file name that has a NUL character or an empty, `.` or `..` part. The whole plan is checked before any file that it names is read.
 - A table that a row names twice counts twice, and gets two notes if the sweep outruns it.

@@ -244,6 +244,13 @@ test "a second table is refused, since dropping a loss could pass a scan" with s
   })
 }
 
+test "repeating --summary is harmless" with scenarios {
+  with_lab(() => {
+    expect run_command("compare quiet {tables} --summary --summary")
+      == CommandResult { stdout: "Past passes that no longer hold: 0 of 1\n" }
+  })
+}
+
 test "a report that's lost isn't a pass" with scenarios {
   with_lab(() => {
     process = start_command("check quiet {tables} --spacing 1MHz")
