@@ -983,3 +983,51 @@ test "the help describes --within, for the commands that take it" with scenarios
     expect not run_command("compare --help").stdout.contains("--within")
   })
 }
+
+const zero_table = "scale,log\nMHz,dB\n30,0\n1000,0\n"
+const bench_tables = "--limit limit.csv --antenna t.csv --cable t.csv"
+const check_on_bench = "check scan.csv {bench_tables} --spacing 5MHz"
+
+// The one table adds 0 dB. The limit steps from 30 to 37 at 230 MHz.
+fn with_bench(scene: fn()) {
+  scenarios.run(
+    main,
+    autostart: false,
+    files: [("limit.csv", "{limit_heading}30,230,30,30\n230,1000,37,37\n"), ("t.csv", zero_table)],
+    scene,
+  )
+}
+
+const hash_refused = "a row can't start with #. For a comment, put a space after the #"
+
+test "a row that starts with # refuses a scan, a limit or a table" with scenarios {
+  (name, text, line) = each(
+    ("scan.csv", "MHz,dBuV\n30,1\n#NV,\"90\"\n", 3),
+    ("limit.csv", "{limit_heading}30,230,30,30\n#REF !,1000,37,37\n", 4),
+    ("t.csv", "scale,log\nMHz,dB\n30,0\n# Checked in May.\n#40,9\n1000,0\n", 5),
+  )
+
+  with_bench(() => {
+    write_file("scan.csv", "MHz,dBuV\n30,1\n500,90\n")
+    write_file(name, text)
+    expect run_command(check_on_bench)
+      == CommandResult { exit_code: 2, stderr: "margins: {name}:{line}: {hash_refused}\n" }
+  })
+}
+
+test "a group that starts with # refuses its plan, until it's in quotes" with scenarios {
+  with_bench(() => {
+    write_file("unit/t.csv", zero_table)
+    write_file("unit/h.csv", "MHz,dBuV\n30,1\n500,1\n1000,1\n")
+    write_file("unit/v.csv", "MHz,dBuV\n30,1\n500,90\n1000,1\n")
+    write_plan(["h,h.csv,t.csv", "#2,v.csv,t.csv"])
+    expect run_command("{assess} --step 500MHz") == CommandResult {
+      exit_code: 2,
+      stderr: "margins: unit/plan.csv:3: {hash_refused}. For a group, put its name in quotes, as in \"#2\"\n",
+    }
+
+    write_plan(["h,h.csv,t.csv", "\"#2\",v.csv,t.csv"])
+    quoted = run_command("{assess} --step 500MHz")
+    expect quoted.exit_code == 1 and quoted.stdout.contains("  v.csv (#2): FAIL\n")
+  })
+}
