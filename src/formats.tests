@@ -86,6 +86,67 @@ test "comments among the rows are still skipped" {
   expect read_scan("MHz,dBuV\n30,1\n{comment}\n50,1") == [point(30, 1), point(50, 1)]
 }
 
+// A good file of each kind, with two rows, and what follows the first cell of another row.
+table Kind   | text: Str                           | rest_of_row: Str {
+  scan       | "MHz,dBuV\n1,0\n2,0\n"              | ",90"
+  correction | "scale,log\nMHz,dB\n1,0\n2,0\n"     | ",9"
+  limit      | "scale,log\nfrom_MHz,to_MHz,from_dB,to_dB\n1,2,0,0\n2,1000,0,0\n" | ",1000,37,37"
+  plan       | "group,scan,tables\nh,a,t\nh,b,t\n" | ",v.csv,t.csv"
+}
+
+fn Kind.count_rows(self, text: Str) -> Int {
+  match self {
+    :scan => read_scan(text).size
+    :correction => read_correction(text).rows.size
+    :limit => read_limit(text).segments.size
+    :plan => read_plan(text).size
+  }
+}
+
+table Piece      | text: Str {
+  nothing        | ""
+  hash           | "#"
+  space          | " "
+  tab            | "\t"
+  comma          | ","
+  quote          | "\""
+  number         | "40"
+  word           | "REF"
+  mark           | "!"
+  no_break_space | "\u{a0}"
+}
+
+// Adds `line` to the end of a good file. Only a comment or a line of empty cells may be skipped.
+fn expect_accounted_for(kind: Kind, line: Str) {
+  is_comment = line.starts_with("# ") or line.starts_with("#\t") or line.trim_end_chars(",") == "#"
+  is_blank = line.chars.all(c => c is ' ' | '\t' | ',' | '"')
+  rows = kind.count_rows("{kind.text}{line}\n") catch e {
+    expect not is_comment and e.line == kind.text.count("\n") + 1
+    return
+  }
+
+  expect rows == if is_comment or is_blank { 2 } else { 3 }
+}
+
+test "below a header, any line is read or refuses its file, unless it's blank or a comment" (
+  pieces: List<Piece>,
+  kind: Kind,
+) {
+  start = pieces.map(piece => piece.text).join("")
+  for line in [start, "#{start}", start + kind.rest_of_row, "#{start}{kind.rest_of_row}"] {
+    expect_accounted_for(kind, line)
+  }
+}
+
+test "no line that starts with any three pieces vanishes" {
+  (kind, first, second) = (each(Kind.all), each(Piece.all), each(Piece.all))
+  for third in Piece.all {
+    start = "{first.text}{second.text}{third.text}"
+    expect_accounted_for(kind, start)
+    expect_accounted_for(kind, start + kind.rest_of_row)
+  }
+}
+
 test "an instrument's settings above the header are comments" {
   expect read_scan("#RBW,120000\n#Points,1\nMHz,dBuV\n30,1") == [point(30, 1)]
   expect read_correction("#Serial,7\nscale,log\n#Height,3\nMHz,dB\n30,1\n50,1").rows.size == 2
