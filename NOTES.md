@@ -18,6 +18,7 @@ None.
 12. Reordering a plan's rows, or a row's tables, never changes a verdict, a margin or a hole.
 13. `--within` never changes a verdict, a note, a hole or an exit code, once its value is accepted.
 14. A peak that's listed without `--within` is still listed with it, if its margin is no larger than the value. No peak is listed that wasn't before.
+15. Below a header, every line is read as a row or refuses its file, unless it's blank or a comment by README.md's rule.
 
 ## Other rules
 - A level exactly on the limit passes.
@@ -25,7 +26,7 @@ None.
 - Beyond a correction table, the older module carries on with the table's nearest value. The module in legacy/ is written from the spec, since the lab's source wasn't supplied.
 - Frequencies are rounded to the nearest millihertz, and each level that's read or interpolated to the nearest 0.001 dB. A margin is exact from there, so it's within 0.004 dB of the unrounded one with two tables, and 0.01 dB with eight.
 - A frequency is from 0.001 Hz to 3000 GHz, and a level is from -1000 to 1000 dB. A file with any other value, such as an instrument's 9.91e37 for "no reading", is refused.
-- Below the header, a first cell that's # joined to one word is taken for a spreadsheet's error, and its file is refused, if it's #N/A, if it ends in ! or ?, or if the next cell is a number or starts with #. A row that's commented out, as in `#40,90`, is a comment, and so is any line with a space after the #.
+- A line whose cells are all empty, as in `,,,`, counts as blank. A line that starts with a space is never a comment, even if # comes next.
 - A scan has to be in dBuV. Its readings may be in any order, and a repeated frequency keeps every reading.
 - A correction table has at least two rows, with rising frequencies. Its values are added to the reading, so an amplifier's gain is negative.
 - Limit segments include both ends, and may be in any order. Where they overlap, the stricter applies throughout, and the change counts as a boundary's.
@@ -39,7 +40,7 @@ None.
 - A margin whose shares cancel exactly hasn't changed, and isn't listed.
 - If any file is refused, no report is printed, even for the other scans.
 - An option that takes a value can't be given twice, so for `check` and `compare` the losses of several cables have to be added into one table. Repeating `--summary` is harmless.
-- A plan's cells are trimmed, and names are then compared exactly, so `Vertical` and `vertical` are two groups. A row that starts with # is a comment, or a spreadsheet's error by the rule above, so a group such as `"#1"` needs quotes.
+- A plan's cells are trimmed, and names are then compared exactly, so `Vertical` and `vertical` are two groups.
 - A plan is refused if it has no sweeps, an empty cell before a filled one, or a file name that has a NUL character or an empty, `.` or `..` part. The whole plan is checked before any file that it names is read.
 - A table that a row names twice counts twice, and gets two notes if the sweep outruns it.
 - A link in a test's folder is followed only if it stays inside that folder, so shared tables have to be copied in. Scans are told apart by name, so a copy or a link counts as another scan.

@@ -83,13 +83,15 @@ Limit segments that meet or overlap form one band. A hole is a stretch of a band
 | 3 | The report couldn't be written, or a change couldn't be explained. |
 
 ## Files
-The files are CSV, and a line that starts with # is a comment. Below the header, put a space after the #, since a row such as `#N/A,90` is refused as a spreadsheet's error. A table begins with the scale of its frequency axis, `log` or `linear`. A header may have Hz, kHz or GHz in place of MHz.
+The files are CSV. A table begins with the scale of its frequency axis, `log` or `linear`. A header may have Hz, kHz or GHz in place of MHz.
 
     A scan       A correction table  A limit line
     MHz,dBuV     scale,log           scale,log
     30,8         MHz,dB              from_MHz,to_MHz,from_dB,to_dB
     60,22.5      30,18               30,100,45,30
                  100,10              100,230,30,30
+
+Above the header, any line that starts with # is a comment. Below it, such a line is a comment only if a space or a tab comes next, or if nothing but commas follows. Any other, such as `#N/A,90` or `#40,90`, refuses the file. In a plan, a group that starts with # needs quotes, as in `"#2"`. **A row after `# ` is never judged,** and no report mentions it, even if it's a reading that's over the limit or a whole sweep.
 
 A limit line's rows may be in any order, but from its lowest frequency to its highest they have to meet or overlap, or the file is refused. Where a gap is meant, declare it with `none` for both levels, as in `230,231,none,none`. It sets no limit and lifts none, so a segment that it touches or overlaps still applies. A limit line needs at least one row that has levels.
 
@@ -145,7 +147,7 @@ A peak is a reading with a smaller margin than its neighbors, and a flat top cou
 
 **Only tested**
 - The log formula. On a log scale, the rules above take its levels on trust, so the margins and verdicts between rows depend on it.
-- Reading options and files, and finding a plan's files. That includes accepting a good file, and telling segments, declared gaps and comments apart. A row that's taken for a comment is skipped without warning, so in a plan, a group such as `"#2"` needs its quotes.
+- Reading options and files, and finding a plan's files. That includes accepting a good file, and telling segments, declared gaps and comments apart. It also includes that every other line below a header is read as a row or refuses its file, unless it's blank.
 - Writing the reports: that they show all that was handed over, in order and under the right names, with the right notes and counts, and the lowest five holes. That `--within` changes no note is part of this.
 - That reordering a plan lists the same peaks.
 - Whether an error exits with 2 or 3.

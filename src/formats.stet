@@ -112,6 +112,7 @@ type Sheet {
   reader: csv.LineReader,
   line: Size = 0,
   is_past_header: Bool = false,
+  is_plan: Bool = false,
 }
 
 fn Sheet.new(text: Str) -> Sheet {
@@ -127,9 +128,7 @@ fn Sheet.next_row(edit self) -> Row? {
   while @line < @lines.size {
     text = @lines[@line]
     @line += 1
-    if @is_past_header and spreadsheet_error(text) is some(cell) {
-      fail @error("\"{cell}\" looks like a spreadsheet's error. For a comment, put a space after #")
-    }
+    if @is_past_header and text.starts_with("#") and not is_comment(text) { fail @hash_error() }
 
     outcome = @reader.add_line(text)
     if outcome is :invalid(kind) { fail @error("{kind.message()}") }
@@ -145,20 +144,16 @@ fn Sheet.next_row(edit self) -> Row? {
   none
 }
 
-// Returns the line's first cell, if that's an error such as #N/A. Such a row looks like a comment,
-// but skipping it could pass a bad scan. Errors have different names in each spreadsheet and
-// language, so they're known by their shape, or by the data that follows them.
-fn spreadsheet_error(line: Str) -> Str? {
-  if not line.starts_with("#") { return none }
-  cell = line.cut(',').0.trim_end()
-  word = cell.trim_prefix("#")
-  is_commented_out_row = word.to_float() is not none
-  if word.is_empty() or word.has(' ') or word.has('\t') or is_commented_out_row { return none }
+// The rule for comments below a header. Any other line that starts with # may be data, such as a
+// spreadsheet's #N/A or a group's name, and skipping it could pass a bad scan.
+fn is_comment(line: Str) -> Bool {
+  rest = line.strip_prefix("#") else return false
+  rest.starts_with(" ") or rest.starts_with("\t") or rest.bytes.all(byte => byte == ',')
+}
 
-  next_cell = (line.split(',').get(1) else "").trim()
-  is_error = word == "N/A" or word.ends_with("!") or word.ends_with("?")
-  has_data = next_cell.to_float() is not none or next_cell.starts_with("#")
-  if is_error or has_data { cell } else { none }
+fn Sheet.hash_error(self) -> BadInput {
+  for_groups = if @is_plan { ". For a group, put its name in quotes, as in \"#2\"" } else { "" }
+  @error("a row can't start with #. For a comment, put a space after the #{for_groups}")
 }
 
 // There's no default, since a guess at the scale is what made the older module wrong.
@@ -190,6 +185,7 @@ fn Sheet.read_plan_header(edit self) {
   }
 
   @is_past_header = true
+  @is_plan = true
 }
 
 type Row { line: Int, cells: List<Text> }

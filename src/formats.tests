@@ -45,7 +45,7 @@ test "a spreadsheet's error in place of a frequency isn't taken for a comment" {
   expect read_limit(
     "scale,log\nfrom_MHz,to_MHz,from_dB,to_dB\n1,2,3,3\n{cell},4,0,0"
   ) fails BadInput { line: 4, .. }
-  expect read_scan("# {cell},90\n#Note\nMHz,dBuV\n30,1\n#40,90\n") == [point(30, 1)]
+  expect read_scan("# {cell},90\n#Note\nMHz,dBuV\n30,1\n# 40,90\n") == [point(30, 1)]
 }
 
 // Errors are spelled differently by each spreadsheet, version and language.
@@ -81,9 +81,13 @@ test "an error that empties the rest of its row is refused too" {
 }
 
 test "comments among the rows are still skipped" {
-  comment =
-    each("#", "#,,", "#Note", "#Note, see above", "#Why not?", "# RBW,120", "#4e1,90", "####,")
+  comment = each("#", "#,,", "# ", "# RBW,120", "# 40,90", "#\tNote", "# A 3\" loop")
   expect read_scan("MHz,dBuV\n30,1\n{comment}\n50,1") == [point(30, 1), point(50, 1)]
+}
+
+test "any other line that starts with # is refused" {
+  line = each("#Note", "#Note, see above", "#Why not?", "#40,90", "#4e1,90", "####,", "#, ,")
+  expect read_scan("MHz,dBuV\n30,1\n{line}\n50,1") fails BadInput { line: 3, .. }
 }
 
 // A good file of each kind, with two rows, and what follows the first cell of another row.
@@ -333,7 +337,7 @@ test "long tables are read to their ends" {
 }
 
 test "a plan keeps its rows and their tables in order, with comments and padding" {
-  text = "\u{feff}#Lab,3\r\ngroup,scan,tables,,\r\n h , a.csv ,cal/t,u,cal/t\r\n,,,\r\n#v,old,t\r\n\"v, 1 m\",A.csv,t,,\r\n"
+  text = "\u{feff}#Lab,3\r\ngroup,scan,tables,,\r\n h , a.csv ,cal/t,u,cal/t\r\n,,,\r\n# v,old,t\r\n\"v, 1 m\",A.csv,t,,\r\n"
   expect read_plan(text) == [
     PlanRow { group: "h", scan: "a.csv", tables: ["cal/t", "u", "cal/t"] },
     PlanRow { group: "v, 1 m", scan: "A.csv", tables: ["t"] },
@@ -386,5 +390,5 @@ test "dots are allowed in a part of a file name, and anything in a group" {
 }
 
 test "a spreadsheet's error in place of a group isn't taken for a comment" {
-  expect problem_with_row("{each("#N/A", "#REF!")},a,t").contains("spreadsheet's error")
+  expect problem_with_row("{each("#N/A", "#REF!")},a,t").starts_with("a row can't start with #.")
 }
