@@ -1031,3 +1031,82 @@ test "a group that starts with # refuses its plan, until it's in quotes" with sc
     expect quoted.exit_code == 1 and quoted.stdout.contains("  v.csv (#2): FAIL\n")
   })
 }
+
+test "a limit in the wrong unit doesn't give the all-clear" with scenarios {
+  with_bench(() => {
+    write_file(
+      "limit.csv",
+      "scale,log\nfrom_kHz,to_kHz,from_dB,to_dB\n30,230,30,30\n230,1000,37,37\n",
+    )
+    write_file("s.csv", "MHz,dBuV\n230,35\n")
+    expect run_command("compare s.csv {bench_tables} --summary") == CommandResult {
+      exit_code: 1,
+      stdout: """
+        Past passes that no longer hold: 0 of 0
+        Not compared, since no limit applies: 1
+          s.csv
+
+        """,
+    }
+  })
+}
+
+test "scans that have no limit are named after the lost passes, in the order given" with scenarios {
+  with_bench(() => {
+    write_file("t.csv", "scale,log\nMHz,dB\n1,0\n1500,0\n")
+    write_file("low.csv", "MHz,dBuV\n10,90\n20,90\n")
+    write_file("lost.csv", "MHz,dBuV\n230,35\n")
+    write_file("held.csv", "MHz,dBuV\n20,90\n100,10\n")
+    write_file("high.csv", "MHz,dBuV\n2000,5\n")
+    expect run_command("compare low.csv lost.csv held.csv high.csv {bench_tables}")
+      == CommandResult {
+        exit_code: 1,
+        stdout: """
+          low.csv: not compared
+            2 readings from 10 to 20 MHz
+            2 readings where no limit applies
+            0 margins changed
+
+          lost.csv: was PASS, now FAIL
+            1 reading from 230 to 230 MHz
+            1 reading over the limit
+            1 margin changed
+            MHz     was     now  antenna  cable  slope  boundary
+            230  +2.000  -5.000        -      -      -    -7.000
+
+          held.csv: was PASS, now PASS
+            2 readings from 20 to 100 MHz
+            1 reading where no limit applies
+            0 margins changed
+
+          high.csv: not compared
+            1 reading from 2000 to 2000 MHz
+            1 reading beyond the antenna table, which covers 1 to 1500 MHz
+            1 reading beyond the cable table, which covers 1 to 1500 MHz
+            1 reading where no limit applies
+            0 margins changed
+
+          Past passes that no longer hold: 1 of 2
+            lost.csv
+              230 MHz went from +2.000 to -5.000 dB: boundary -7.000
+          Not compared, since no limit applies: 2
+            low.csv
+            high.csv
+
+          """,
+      }
+  })
+}
+
+test "a scan in a declared gap isn't compared, but one that has a limit and no table is"
+    with scenarios {
+  with_bench(() => {
+    write_file("limit.csv", "{limit_heading}30,230,30,30\n230,240,none,none\n240,2000,37,37\n")
+    write_file("gap.csv", "MHz,dBuV\n235,90\n")
+    write_file("beyond.csv", "MHz,dBuV\n1500,90\n")
+    report = run_command("compare gap.csv beyond.csv {bench_tables}")
+    expect report.exit_code == 1
+    expect report.stdout.contains("\nbeyond.csv: was FAIL, now INCOMPLETE\n")
+    expect report.stdout.ends_with("0 of 0\nNot compared, since no limit applies: 1\n  gap.csv\n")
+  })
+}
