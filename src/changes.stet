@@ -51,6 +51,15 @@ pub fn Comparison.worst_excess(self) -> Change? {
   if worst.effect is :moved(least, _) and least < 0 { worst } else { none }
 }
 
+// Some segment of the line applies to some reading.
+pub spec fn has_limit(limit: LimitLine, readings: [Point]) -> Bool {
+  any reading in readings {
+    any segment in limit.segments {
+      segment.from.frequency <= reading.frequency <= segment.to.frequency
+    }
+  }
+}
+
 pub fn compare(setup: BasicSetup, readings: [Point]) -> Comparison {
   // The older module is asked once, about this very scan and these tables.
   claim Legacy.compare.calls.size == 1

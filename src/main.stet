@@ -269,6 +269,11 @@ fn compare_scans(scans: [cli.File], options: CompareOptions) -> Outcome {
     result.is_clear == every changes.compare returned comparison { not comparison.is_lost_pass() }
   }
 
+  // There's no all-clear unless every scan has a reading that a limit applies to.
+  claim if succeeds and result.is_clear {
+    every changes.compare(setup, readings) returned _ { changes.has_limit(setup.limit, readings) }
+  }
+
   setup = load_setup(options.antenna, options.cable, options.limit)
 
   var sections = List<Text>(), lost = List<Text>(), past_passes = 0
