@@ -19,6 +19,7 @@ None.
 13. `--within` never changes a verdict, a note, a hole or an exit code, once its value is accepted.
 14. A peak that's listed without `--within` is still listed with it, if its margin is no larger than the value. No peak is listed that wasn't before.
 15. Below a header, every line is read as a row or refuses its file, unless it's blank or a comment by README.md's rule.
+16. `compare` never exits with 0 if some scan had no reading with a limit.
 
 ## Other rules
 - A level exactly on the limit passes.
@@ -37,6 +38,7 @@ None.
 - `--within` cuts the list after the peaks are picked. The rows that stay keep their order, and only they and the heading set the columns' widths. Of peaks that tie for the worst margin, only the first is spared.
 - The number in `--within` has to be from 0 to 1000 as it's written, so `-0.0001dB` is refused, and it's then rounded like a level. A space may come before `dB`, as before a frequency's unit.
 - A past result is worked out again by running the older module on the same files. No saved verdicts are read.
+- A scan is compared if any of its readings has a limit, even if all of those are beyond a correction table.
 - A margin whose shares cancel exactly hasn't changed, and isn't listed.
 - If any file is refused, no report is printed, even for the other scans.
 - An option that takes a value can't be given twice, so for `check` and `compare` the losses of several cables have to be added into one table. Repeating `--summary` is harmless.

@@ -62,7 +62,7 @@ Each sweep gets its verdict as in `check`, and the peaks of all of them make one
 
 Limit segments that meet or overlap form one band. A hole is a stretch of a band that's wider than `--step`, in which the group has no reading with a margin. A band with no such reading is one hole, however narrow. A group's holes are counted, and the lowest five are listed. The test is FAIL if any sweep fails, PASS if every sweep passes and no group has a hole, and otherwise INCOMPLETE.
 
-**`compare`** also runs the older module, which is in legacy/. It lists each changed margin, with the shares that come from the antenna table, the cable table, the limit's slope and a boundary. Then it lists the lost passes, and `--summary` prints only those.
+**`compare`** also runs the older module, which is in legacy/. It lists each changed margin, with the shares that come from the antenna table, the cable table, the limit's slope and a boundary. Then it lists the lost passes. A scan in which no reading has a limit is headed `not compared` and isn't a past pass. Any such scans are counted and named after the lost passes. `--summary` prints only those two lists.
 
     $ ../tmp/main compare scans/*.csv $TABLES --summary
     Past passes that no longer hold: 4 of 5
@@ -77,8 +77,8 @@ Limit segments that meet or overlap form one band. A hole is a stretch of a band
 
 | Exit code | Meaning |
 |-|-|
-| 0 | Every scan passes (`check`), the test passes (`assess`), or every past pass holds (`compare`). |
-| 1 | At least one doesn't. |
+| 0 | Every scan passes (`check`), the test passes (`assess`), or every scan is compared and every past pass holds (`compare`). |
+| 1 | There's a report, but that isn't so. |
 | 2 | An option or a file is wrong. |
 | 3 | The report couldn't be written, or a change couldn't be explained. |
 
@@ -131,12 +131,13 @@ A peak is a reading with a smaller margin than its neighbors, and a flat top cou
 - The older module is asked about the same scan and tables. Each margin that differs from its answer is listed once, and no other is.
 - A reading that's beyond a table loses its margin. Any other change is divided into shares. A table's or the slope's share is the difference that its declared scale makes. A boundary's is the drop from the looser limit to the stricter.
 - A table is blamed only between two rows on a log scale, and the slope only inside a sloped segment on a log scale. A boundary is blamed only where two segments share the frequency, and only for a loss.
+- A scan counts as compared just if one of its readings has a limit. It counts as a past failure only if the older module put a reading over the limit.
 - A past pass is lost if a reading is now over the limit or beyond a table, and otherwise it holds. If readings are over the limit, the worst is picked as the reason.
 - If the older module follows its known rules, `compare` can explain every change.
 
 **The command**
 - Every scan that's named is judged, and so is every sweep that's read from a plan.
-- A run that gives a report exits with 0 if every scan passes (`check`), the test passes (`assess`) or no past pass is lost (`compare`), and otherwise with 1.
+- A run that gives a report exits with 0 if every scan passes (`check`), the test passes (`assess`) or every scan has a reading with a limit and no past pass is lost (`compare`), and otherwise with 1.
 - Every verdict is handed over for the report, with its peaks, holes or changes, unless you ask for `--summary`. Every lost pass is handed over for the summary that ends `compare`'s output.
 - If a file is refused or a change can't be explained, no report is printed, and the exit code is neither 0 nor 1.
 
@@ -148,7 +149,7 @@ A peak is a reading with a smaller margin than its neighbors, and a flat top cou
 **Only tested**
 - The log formula. On a log scale, the rules above take its levels on trust, so the margins and verdicts between rows depend on it.
 - Reading options and files, and finding a plan's files. That includes accepting a good file, and telling segments, declared gaps and comments apart. It also includes that every other line below a header is read as a row or refuses its file, unless it's blank.
-- Writing the reports: that they show all that was handed over, in order and under the right names, with the right notes and counts, and the lowest five holes. That `--within` changes no note is part of this.
+- Writing the reports: that they show all that was handed over, in order and under the right names, with the right notes and counts, and the lowest five holes. That `compare` names the scans that weren't compared, and that `--within` changes no note, are part of this.
 - That reordering a plan lists the same peaks.
 - Whether an error exits with 2 or 3.
 - The older module, and that it follows its known rules. It was written from the spec, since the lab's source wasn't supplied.

@@ -1,5 +1,5 @@
 // Compares the older module's margins with today's, and attributes each change to its causes.
-import ./assessment { Assessment, BasicSetup }
+import ./assessment { Assessment, BasicSetup, Verdict }
 import ./corrections { Correction }
 import ./legacy { Legacy, OldResult }
 import ./limits { LimitLine }
@@ -15,7 +15,9 @@ pub type Effect =
 
 pub data Change { frequency: Frequency, was: Margin, effect: Effect }
 
-pub data Comparison { had_passed: Bool, assessed: Assessment, changes: List<Change> }
+// `was` is the older module's verdict. It's none if no reading has a limit, since then nothing was
+// compared.
+pub data Comparison { was: Verdict?, assessed: Assessment, changes: List<Change> }
 
 // The older module's answer differs in a way that none of the known causes accounts for.
 pub type Unexplained = margin(Frequency) | verdict
@@ -29,9 +31,9 @@ pub fn Unexplained.message(self) -> Text {
 }
 
 pub fn Comparison.is_lost_pass(self) -> Bool {
-  claim result == (@had_passed and @assessed.verdict is :failed | :incomplete)
+  claim result == (@was == :passed and @assessed.verdict is :failed | :incomplete)
 
-  @had_passed and @assessed.verdict != :passed
+  @was == :passed and @assessed.verdict != :passed
 }
 
 // Returns the change that leaves its reading furthest over the limit, or none if no change leaves
@@ -73,22 +75,32 @@ pub fn compare(setup: BasicSetup, readings: [Point]) -> Comparison {
   claim if succeeds { result.assessed == setup.assess(readings) }
   claim if succeeds {
     any Legacy.compare returned past {
-      result.had_passed == past.passed
+      (result.was == :passed) == past.passed
         and past.margins.size == readings.size
         and lists_changes_before(readings.size, result.changes, setup, readings, past.margins)
     }
   }
 
+  // A scan is compared just if a limit applies to one of its readings, and it had failed only if
+  // the older module put one over the limit.
+  claim if succeeds { (result.was is not none) == has_limit(setup.limit, readings) }
+  claim if succeeds and result.was is some(verdict) and verdict != :passed {
+    verdict == :failed
+      and any Legacy.compare returned past {
+        any margin in past.margins { margin is some(was) and was < 0 }
+      }
+  }
+
   // A past pass is lost just if a reading is now over the limit or beyond a table, so there's
   // always a reason to give.
-  claim if succeeds and result.had_passed {
+  claim if succeeds and result.was == :passed {
     result.is_lost_pass()
       == (result.worst_excess() is not none
         or any reading in readings { not setup.can_correct(reading.frequency) })
   }
 
   // A lost pass is blamed on the worst margin of the whole scan.
-  claim if succeeds and result.had_passed {
+  claim if succeeds and result.was == :passed {
     every point in result.assessed.points {
       if point is some(judged) and judged.margin < 0 {
         result.worst_excess() is some(worst)
@@ -105,8 +117,8 @@ pub fn compare(setup: BasicSetup, readings: [Point]) -> Comparison {
 
   past = Legacy.compare(readings, setup.antenna().rows, setup.cable().rows, setup.limit.segments)
   if past.margins.size != readings.size { fail Unexplained.verdict }
-  was_clear = past.margins.any(margin => margin is not none)
-    and not past.margins.any(margin => margin is some(was) and was < 0)
+  is_compared = past.margins.any(margin => margin is not none)
+  was_clear = is_compared and not past.margins.any(margin => margin is some(was) and was < 0)
   if past.passed != was_clear { fail Unexplained.verdict }
 
   var changes = List<Change>()
@@ -132,7 +144,8 @@ pub fn compare(setup: BasicSetup, readings: [Point]) -> Comparison {
     }
   }
 
-  Comparison { had_passed: past.passed, assessed, changes }
+  verdict: Verdict = if past.passed { :passed } else { :failed }
+  Comparison { was: if is_compared { verdict } else { none }, assessed, changes }
 }
 
 // Of the readings before `end`, each whose margin changed is listed once and in order, and no other

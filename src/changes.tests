@@ -46,7 +46,7 @@ test "a pass beyond a table is lost, even where there was no margin" {
 
 test "an old failure isn't a lost pass, whatever it is now" {
   cleared = compare(lab(cable: :log), [point(20, 44.25)])
-  expect not cleared.had_passed
+  expect cleared.was == :failed
     and cleared.assessed.verdict == :passed
     and not cleared.is_lost_pass()
   expect not compare(lab(), [point(20, 90)]).is_lost_pass()

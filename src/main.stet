@@ -37,7 +37,7 @@ data CompareOptions {
   limit: cli.File,    // the limit line
   antenna: cli.File,  // the antenna factors
   cable: cli.File,    // the cable losses
-  summary: Bool,      // list only the past passes that no longer hold
+  summary: Bool,      // list only the lost passes, and the scans that weren't compared
 }
 
 data AssessOptions {
@@ -250,7 +250,7 @@ fn compare_scans(scans: [cli.File], options: CompareOptions) -> Outcome {
 
   // The summary gets a report of every lost pass, and of no other scan.
   claim before reports.lost_pass_report(_, _, _, comparison) { comparison.is_lost_pass() }
-  claim before reports.lost_passes_summary(lost, _) {
+  claim before reports.compare_summary(lost, _, _) {
     every changes.compare returned comparison {
       if comparison.is_lost_pass() {
         any reports.lost_pass_report(_, _, _, reported) returned report {
@@ -261,12 +261,14 @@ fn compare_scans(scans: [cli.File], options: CompareOptions) -> Outcome {
   }
 
   claim if succeeds {
-    any reports.lost_passes_summary returned summary { result.report.ends_with(summary) }
+    any reports.compare_summary returned summary { result.report.ends_with(summary) }
   }
 
-  // One lost pass is never hidden by those that hold.
+  // One scan that lost its pass, or wasn't compared, is never hidden by the others.
   claim if succeeds {
-    result.is_clear == every changes.compare returned comparison { not comparison.is_lost_pass() }
+    result.is_clear == every changes.compare returned comparison {
+      comparison.was is not none and not comparison.is_lost_pass()
+    }
   }
 
   // There's no all-clear unless every scan has a reading that a limit applies to.
@@ -276,7 +278,7 @@ fn compare_scans(scans: [cli.File], options: CompareOptions) -> Outcome {
 
   setup = load_setup(options.antenna, options.cable, options.limit)
 
-  var sections = List<Text>(), lost = List<Text>(), past_passes = 0
+  var sections = List<Text>(), lost = List<Text>(), not_compared = List<Text>(), past_passes = 0
   for scan in scans {
     name = name_of(scan)
     readings = load_scan(scan)
@@ -288,14 +290,15 @@ fn compare_scans(scans: [cli.File], options: CompareOptions) -> Outcome {
       sections.push(reports.compare_report(name, setup, readings, comparison))
     }
 
-    if comparison.had_passed { past_passes += 1 }
+    if comparison.was is none { not_compared.push(name) }
+    if comparison.was == :passed { past_passes += 1 }
     if comparison.is_lost_pass() {
       lost.push(reports.lost_pass_report(name, setup, readings, comparison))
     }
   }
 
-  sections.push(reports.lost_passes_summary(lost, past_passes))
-  Outcome { report: sections.join("\n"), is_clear: lost.is_empty() }
+  sections.push(reports.compare_summary(lost, past_passes, not_compared))
+  Outcome { report: sections.join("\n"), is_clear: lost.is_empty() and not_compared.is_empty() }
 }
 
 spec fn is_named_as(sweep: Sweep, row: PlanRow) -> Bool {

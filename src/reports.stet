@@ -1,7 +1,7 @@
 // Writes the reports that the commands print.
 import printf { replace_control_chars }
 import unicode
-import ./assessment { Assessment, BasicSetup, Judged, Setup, Verdict }
+import ./assessment { Assessment, BasicSetup, Judged, Setup }
 import ./changes { Change, Comparison, Shares }
 import ./corrections { Correction }
 import ./peaks { SweepPeak }
@@ -71,8 +71,12 @@ pub fn compare_report(
   readings: [Point],
   comparison: Comparison,
 ) -> Text {
-  was: Verdict = if comparison.had_passed { :passed } else { :failed }
-  var report = "{name}: was {was.label}, now {comparison.assessed.verdict.label}\n"
+  var report = if comparison.was is some(was) {
+    "{name}: was {was.label}, now {comparison.assessed.verdict.label}\n"
+  } else {
+    "{name}: not compared\n"
+  }
+
   for note in scan_notes(setup, readings, comparison.assessed) { report.add("  {note}\n") }
   report.add("  {comparison.changes.size.with_noun("margin", "margins")} changed\n")
 
@@ -132,8 +136,16 @@ pub fn lost_pass_report(
   report
 }
 
-pub fn lost_passes_summary(lost_reports: [Text], past_passes: Int) -> Text {
-  "Past passes that no longer hold: {lost_reports.size} of {past_passes}\n{lost_reports.join("")}"
+// Lists the lost passes, and then the names of any scans that weren't compared.
+pub fn compare_summary(lost_reports: [Text], past_passes: Int, not_compared: [Text]) -> Text {
+  var summary = "Past passes that no longer hold: {lost_reports.size} of {past_passes}\n"
+  summary.add(lost_reports.join(""))
+  if not not_compared.is_empty() {
+    summary.add("Not compared, since no limit applies: {not_compared.size}\n")
+    for name in not_compared { summary.add("  {name}\n") }
+  }
+
+  summary
 }
 
 // Says what was scanned, and counts the readings that are over the limit or weren't judged.
