@@ -1110,3 +1110,32 @@ test "a scan in a declared gap isn't compared, but one that has a limit and no t
     expect report.stdout.ends_with("0 of 0\nNot compared, since no limit applies: 1\n  gap.csv\n")
   })
 }
+
+test "where segments overlap, a slope is blamed only for what it does to the limit" with scenarios {
+  with_bench(() => {
+    write_file(
+      "limit.csv",
+      "{limit_heading}30,300,70,50\n80,200,40,40\n205,220,55,55\n250,280,60,60\n",
+    )
+    write_file("scan.csv", "MHz,dBuV\n60,45\n100,45\n210,45\n260,45\n")
+    expect run_command("compare scan.csv {bench_tables}") == CommandResult {
+      exit_code: 1,
+      stdout: """
+        scan.csv: was PASS, now FAIL
+          4 readings from 60 to 260 MHz
+          1 reading over the limit
+          4 margins changed
+          MHz      was      now  antenna  cable   slope  boundary
+           60  +22.778  +18.979        -      -  -3.799         -
+          100  +19.815   -5.000        -      -       -   -24.815
+          210  +11.667   +8.098        -      -  -1.902    -1.667
+          260  +15.000   +6.243        -      -  -1.720    -7.037
+
+        Past passes that no longer hold: 1 of 1
+          scan.csv
+            100 MHz went from +19.815 to -5.000 dB: boundary -24.815
+
+        """,
+    }
+  })
+}
