@@ -205,6 +205,7 @@ spec fn is_account_of(
       and now == change.was + shares.antenna + shares.cable + shares.slope + shares.boundary
       and are_measured(shares, setup, reading.frequency)
       and blame_no_bystander(shares, setup, reading.frequency)
+      and is_due_to_scale(shares.slope, setup.limit, reading.frequency)
     :withdrawn => not setup.can_correct(reading.frequency)
   }
 }
@@ -229,6 +230,18 @@ spec fn blame_no_bystander(shares: Shares, setup: BasicSetup, frequency: Frequen
     and (shares.cable == 0 or is_between_log_rows(setup.cable(), frequency))
     and (shares.slope == 0 or is_on_log_slope(setup.limit, frequency))
     and (shares.boundary == 0 or (shares.boundary < 0 and is_shared(setup.limit, frequency)))
+}
+
+// Declaring the same segments linear would take just `share` off today's limit, and so off today's
+// margin.
+spec fn is_due_to_scale(share: Decibels, limit: LimitLine, frequency: Frequency) -> Bool {
+  every linear: LimitLine {
+    if linear.scale == :linear and linear.segments == limit.segments {
+      if linear.at(frequency) returns level {
+        level is some(without) and limit.at(frequency) is some(now) and without + share == now
+      }
+    }
+  }
 }
 
 spec fn is_between_log_rows(correction: Correction, frequency: Frequency) -> Bool {
@@ -281,6 +294,7 @@ fn shares_at(setup: BasicSetup, frequency: Frequency) -> Shares {
   require setup.can_correct(frequency)
   claim are_measured(result, setup, frequency)
   claim blame_no_bystander(result, setup, frequency)
+  claim is_due_to_scale(result.slope, setup.limit, frequency)
 
   limit = setup.limit
   (some(linear), some(loosest), some(strictest)) = (

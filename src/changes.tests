@@ -1,4 +1,5 @@
 // These tests call the real C module, except where they set its answer.
+import ./assessment { Setup }
 import ./helpers { band, flat, point }
 import ./spectrum { Level, Megahertz, Scale, Segment }
 
@@ -124,5 +125,12 @@ test "every change in a made-up scan is explained" (
     is_changed = past.margins[i] != comparison.assessed.points[i].map(judged => judged.margin)
     expect comparison.changes.count(change => change.frequency == reading.frequency)
       == if is_changed { 1 } else { 0 }
+  }
+
+  // The slope's share is what the margin would lose if the limit were declared linear.
+  linear = Setup { ..setup, limit: LimitLine(:linear, setup.limit.segments, [everywhere]) }
+  for change in comparison.changes {
+    :moved(now, shares) = change.effect else continue
+    expect linear.judge(point(change.frequency, level))?.margin == now - shares.slope
   }
 }
