@@ -20,6 +20,7 @@ None.
 14. A peak that's listed without `--within` is still listed with it, if its margin is no larger than the value. No peak is listed that wasn't before.
 15. Below a header, every line is read as a row or refuses its file, unless it's blank or a comment by README.md's rule.
 16. `compare` never exits with 0 if some scan had no reading with a limit.
+17. A slope's share is exactly the difference that the limit's declared scale makes to the new margin, and the shares add up to the change.
 
 ## Other rules
 - A level exactly on the limit passes.
@@ -30,7 +31,7 @@ None.
 - A line whose cells are all empty, as in `,,,`, counts as blank. A line that starts with a space is never a comment, even if # comes next.
 - A scan has to be in dBuV. Its readings may be in any order, and a repeated frequency keeps every reading.
 - A correction table has at least two rows, with rising frequencies. Its values are added to the reading, so an amplifier's gain is negative.
-- Limit segments include both ends, and may be in any order. Where they overlap, the stricter applies throughout, and the change counts as a boundary's.
+- Limit segments include both ends, and may be in any order. Where they overlap, the stricter applies throughout, and the drop to it, on a linear scale, counts as a boundary's share.
 - A declared gap's `none` is in lower case, and its frequencies follow the rules for a segment's. A row with only one `none` is refused. The older module isn't given the declared gaps, and they never count as a boundary.
 - A limit file is refused for an undeclared gap of any width, once its frequencies are rounded, even beside a declared gap at either end of the line. The message has the file's last line number, the lowest gap's ends in MHz, and the row to add in the file's own unit.
 - A reading beyond a correction table has no margin, so it's never a peak or the worst point. It stops a pass even where no limit applies.

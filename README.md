@@ -129,7 +129,7 @@ A peak is a reading with a smaller margin than its neighbors, and a flat top cou
 
 **Changes**
 - The older module is asked about the same scan and tables. Each margin that differs from its answer is listed once, and no other is.
-- A reading that's beyond a table loses its margin. Any other change is divided into shares. A table's or the slope's share is the difference that its declared scale makes. A boundary's is the drop from the looser limit to the stricter.
+- A reading that's beyond a table loses its margin. Any other change is divided into shares. A table's or the slope's share is the difference that its declared scale makes to the new margin. So the slope's is the strictest limit on the declared scale, less the strictest on a linear one. A boundary's is the strictest limit less the loosest, both on a linear scale.
 - A table is blamed only between two rows on a log scale, and the slope only inside a sloped segment on a log scale. A boundary is blamed only where two segments share the frequency, and only for a loss.
 - A scan counts as compared just if one of its readings has a limit. It counts as a past failure only if the older module put a reading over the limit.
 - A past pass is lost if a reading is now over the limit or beyond a table, and otherwise it holds. If readings are over the limit, the worst is picked as the reason.

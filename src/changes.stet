@@ -144,6 +144,11 @@ pub fn compare(setup: BasicSetup, readings: [Point]) -> Comparison {
     }
   }
 
+  // A change that leaves a negative margin fails the scan.
+  prove every change in changes {
+    if change.effect is :moved(now, _) and now < 0 { assessed.verdict == :failed }
+  }
+
   verdict: Verdict = if past.passed { :passed } else { :failed }
   Comparison { was: if is_compared { verdict } else { none }, assessed, changes }
 }
@@ -179,7 +184,7 @@ spec fn is_old_margin(margin: Margin?, setup: BasicSetup, reading: Point) -> Boo
   if not setup.limit.segments.any(segment => segment.covers(frequency)) { return margin is none }
   was = margin else return false
   if not setup.can_correct(frequency) { return true }
-  limit = setup.limit.loosest_at(frequency, :linear) else return false
+  limit = setup.limit.loosest_at(frequency) else return false
   was
       + reading.level
       + setup.antenna().interpolate(frequency, :linear)
@@ -210,18 +215,19 @@ spec fn is_account_of(
   }
 }
 
-// A table's share is what its own scale takes off a margin, and the slope's is what the limit's
-// scale adds to the looser limit. A boundary's is the drop from there to the stricter one.
+// A table's share is what its own scale takes off a margin. A boundary's is the drop from the
+// loosest limit to the strictest, on a linear scale, and the slope's is what the limit's scale adds
+// to that.
 spec fn are_measured(shares: Shares, setup: BasicSetup, frequency: Frequency) -> Bool {
   setup.antenna().at(frequency) is some(factor)
     and setup.cable().at(frequency) is some(loss)
     and setup.limit.at(frequency) is some(strictest)
-    and setup.limit.loosest_at(frequency, :linear) is some(old_limit)
-    and setup.limit.loosest_at(frequency, setup.limit.scale) is some(loosest)
+    and setup.limit.loosest_at(frequency) is some(old_limit)
+    and setup.limit.strictest_at(frequency, :linear) is some(linear)
     and factor + shares.antenna == setup.antenna().interpolate(frequency, :linear)
     and loss + shares.cable == setup.cable().interpolate(frequency, :linear)
-    and old_limit + shares.slope == loosest
-    and loosest + shares.boundary == strictest
+    and old_limit + shares.boundary == linear
+    and linear + shares.slope == strictest
 }
 
 // Whatever the shares' sizes, nobody is sent to look at something that the older module got right.
@@ -297,17 +303,17 @@ fn shares_at(setup: BasicSetup, frequency: Frequency) -> Shares {
   claim is_due_to_scale(result.slope, setup.limit, frequency)
 
   limit = setup.limit
-  (some(linear), some(loosest), some(strictest)) = (
-    limit.loosest_at(frequency, :linear),
-    limit.loosest_at(frequency, limit.scale),
+  (some(loosest), some(linear), some(declared)) = (
+    limit.loosest_at(frequency),
+    limit.strictest_at(frequency, :linear),
     limit.at(frequency),
   ) else panic("a reading that has a margin has a limit")
 
   Shares {
     antenna: table_share(setup.antenna(), frequency),
     cable: table_share(setup.cable(), frequency),
-    slope: loosest - linear,
-    boundary: strictest - loosest,
+    slope: declared - linear,
+    boundary: linear - loosest,
   }
 }
 

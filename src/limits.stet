@@ -154,25 +154,17 @@ pub fn LimitLine.at(self, frequency: Frequency) -> Level? {
       or every segment in @segments { frequency > segment.to.frequency }
   }
 
-  var strictest: Level? = none
-  for segment in @segments {
-    if not segment.covers(frequency) { continue }
-    level = segment.level_at(frequency, @scale)
-    strictest = min(strictest else level, level)
-  }
-
-  strictest
+  @strictest_at(frequency, @scale)
 }
 
-// Reads the line on `scale`, with the older module's rule for steps. This is only for explaining
-// changes.
-pub fn LimitLine.loosest_at(self, frequency: Frequency, scale: Scale) -> Level? {
+// Reads the line as if it had declared `scale`.
+pub fn LimitLine.strictest_at(self, frequency: Frequency, scale: Scale) -> Level? {
   claim (result is not none) == @segments.any(segment => segment.covers(frequency))
   claim every segment in @segments {
     if segment.covers(frequency) {
       segment.level_at(frequency, scale) returns _
         and result is some(limit)
-        and limit >= segment.level_at(frequency, scale)
+        and limit <= segment.level_at(frequency, scale)
     }
   }
 
@@ -182,10 +174,38 @@ pub fn LimitLine.loosest_at(self, frequency: Frequency, scale: Scale) -> Level? 
     }
   }
 
-  var loosest: Level? = none
+  var strictest: Level? = none
   for segment in @segments {
     if not segment.covers(frequency) { continue }
     level = segment.level_at(frequency, scale)
+    strictest = min(strictest else level, level)
+  }
+
+  strictest
+}
+
+// Reads the line as the older module does: linearly, and taking the looser limit. This is only for
+// explaining changes.
+pub fn LimitLine.loosest_at(self, frequency: Frequency) -> Level? {
+  claim (result is not none) == @segments.any(segment => segment.covers(frequency))
+  claim every segment in @segments {
+    if segment.covers(frequency) {
+      segment.level_at(frequency, :linear) returns _
+        and result is some(limit)
+        and limit >= segment.level_at(frequency, :linear)
+    }
+  }
+
+  claim if result is some(limit) {
+    any segment in @segments {
+      segment.covers(frequency) and limit == segment.level_at(frequency, :linear)
+    }
+  }
+
+  var loosest: Level? = none
+  for segment in @segments {
+    if not segment.covers(frequency) { continue }
+    level = segment.level_at(frequency, :linear)
     loosest = max(loosest else level, level)
   }
 

@@ -13,7 +13,7 @@ fn lab() -> BasicSetup {
       scale: :log,
       rows: [point(5, 3), point(10, 3), point(40, 0), point(80, 0)],
     },
-    limit: LimitLine(:log, [flat(4, 10, 52), slope, flat(20, 21, 45.75), flat(40, 100, 47)]),
+    limit: LimitLine(:log, [flat(4, 10, 52), slope, flat(20, 21, 47.75), flat(40, 100, 47)]),
   )
 }
 
@@ -35,7 +35,7 @@ test "each share is in its own cause's column" {
       2 readings over the limit
       2 margins changed
       MHz     was     now  antenna   cable   slope  boundary
-       20   0.000  -2.750   -1.000  +0.500  -2.000    -0.250
+       20   0.000  -2.500   -1.000  +0.500  -1.750    -0.250
        40  +5.000  -2.000        -       -       -    -7.000
 
     """
@@ -65,7 +65,7 @@ test "a scan with no changes has no table" {
 
 test "a lost pass names each cause beside its own share, even one that helped" {
   expect reasons([point(20, 44)]) == [
-    "20 MHz went from 0.000 to -2.750 dB: antenna table -1.000, cable table +0.500, slope -2.000, boundary -0.250",
+    "20 MHz went from 0.000 to -2.500 dB: antenna table -1.000, cable table +0.500, slope -1.750, boundary -0.250",
   ]
 }
 
@@ -74,12 +74,12 @@ test "a lost pass is blamed on its worst margin, and not on the first or the lar
   expect reasons([point(20, each(0, 44)), point(40, 37), point(40, 35)]) == [at_step]
 
   [reason] = reasons([point(20, 44), point(40, 35)]) else panic("there's one reason")
-  expect reason.starts_with("20 MHz went from 0.000 to -2.750 dB")
+  expect reason.starts_with("20 MHz went from 0.000 to -2.500 dB")
 }
 
 test "of two margins that tie, a lost pass is blamed on the lower frequency" {
-  [reason] = reasons([point(20, 43.25), point(40, 36)]) else panic("there's one reason")
-  expect reason.starts_with("20 MHz went from +0.750 to -2.000 dB")
+  [reason] = reasons([point(20, 43.5), point(40, 36)]) else panic("there's one reason")
+  expect reason.starts_with("20 MHz went from +0.500 to -2.000 dB")
 }
 
 test "a scan that only outruns a table isn't blamed on a margin that still passes" {

@@ -62,9 +62,9 @@ def expected_shares(frequency):
         correction(table, frequency, float) - correction(table, frequency, math.log10)
         for table in (antenna, cable)
     ]
-    loosest = limit_at(frequency, math.log10, max)
-    slope = loosest - limit_at(frequency, float, max)
-    return [*tables, slope, limit_at(frequency, math.log10, min) - loosest]
+    linear = limit_at(frequency, float, min)
+    slope = limit_at(frequency, math.log10, min) - linear
+    return [*tables, slope, linear - limit_at(frequency, float, max)]
 
 
 def hertz(cell):
