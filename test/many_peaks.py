@@ -1,0 +1,75 @@
+#!/usr/bin/env python3
+"""Checks that asking the built program for every peak takes about as long as asking for a hundred.
+
+Frequencies are in kHz and levels in hundredths of a dB. The table adds 0 dB, and the limit is 54.
+"""
+import os
+import random
+import resource
+import subprocess
+
+STEP = 40
+
+rng = random.Random(1)
+os.mkdir("unit")
+
+
+def write(name, heading, rows):
+    with open(name, "w") as file:
+        print(heading, file=file)
+        file.writelines(",".join(map(str, row)) + "\n" for row in rows)
+
+
+def write_sweeps(sweeps):
+    """Gives the words that start `assess` and `check` on these sweeps."""
+    for i, readings in enumerate(sweeps):
+        write(f"unit/{i}", "kHz,dBuV", ((f, level / 100) for f, level in readings))
+    write("unit/plan.csv", "group,scan,tables", [("hv"[i % 2], i, "t") for i in range(len(sweeps))])
+    scans = " ".join(f"unit/{i}" for i in range(len(sweeps)))
+    return f"assess unit --step {STEP}kHz", f"check {scans} --antenna unit/t --cable unit/t"
+
+
+def run(words, max_seconds=120):
+    """Gives the report and the processor's time, which other work on the machine hardly changes."""
+    before = sum(resource.getrusage(resource.RUSAGE_CHILDREN)[:2])
+    done = subprocess.run(
+        [os.environ["PROGRAM"], *words.split(), "--limit", "limit"],
+        capture_output=True,
+        text=True,
+        preexec_fn=lambda: resource.setrlimit(resource.RLIMIT_CPU, (max_seconds, max_seconds)),
+    )
+    assert done.returncode >= 0, f"{words}: stopped by a signal, with a limit of {max_seconds} s"
+    assert done.returncode in (0, 1), done
+    return done.stdout, sum(resource.getrusage(resource.RUSAGE_CHILDREN)[:2]) - before
+
+
+def every_peak(words):
+    """Gives the reports of every peak, and of those within 10 dB, of which there are under 100."""
+    few, seconds = run(f"{words} --peaks 100 --within 10dB")
+    max_seconds = 3 + int(8 * seconds)
+    near, _ = run(f"{words} --peaks 1000000 --within 10dB", max_seconds)
+    assert near == few, words
+    return run(f"{words} --peaks 1000000", max_seconds)[0], near
+
+
+def frequencies_in(report):
+    rows = (line.split() for line in report.splitlines())
+    return [round(float(row[0]) * 1000) for row in rows if row[2:3] == ["54.000"]]
+
+
+write("limit", "scale,log\nfrom_MHz,to_MHz,from_dB,to_dB", [(30, 40_030, 54, 54)])
+write("unit/t", "scale,log\nMHz,dB", [(30, 0), (41_000, 0)])
+
+# Eight sweeps of 250,000 readings, in two groups that both hold the same 20 emissions.
+assess, check = write_sweeps([
+    [
+        (30_000 + STEP * i, 5000 if i % 50_000 == 9 else rng.randint(2000, 2600))
+        for i in range(sweep // 2 * 250_000, (sweep // 2 + 1) * 250_000)
+    ]
+    for sweep in range(8)
+])
+emissions = [30_000 + STEP * i for i in range(9, 1_000_000, 50_000)]
+for command, listed in ((assess, emissions), (check, emissions * 2)):
+    every, near = every_peak(f"{command} --spacing 120kHz")
+    assert sorted(frequencies_in(near)) == sorted(listed), near
+    assert len(frequencies_in(every)) > 200_000
