@@ -73,3 +73,33 @@ for command, listed in ((assess, emissions), (check, emissions * 2)):
     every, near = every_peak(f"{command} --spacing 120kHz")
     assert sorted(frequencies_in(near)) == sorted(listed), near
     assert len(frequencies_in(every)) > 200_000
+
+# However the peaks rank, and however many are listed, the time stays in step with reading the files.
+# Each sweep's step is the spacing, so every reading is a peak, which only the other sweep can crowd.
+SHAPES = {
+    "noise": lambda i: rng.randint(2000, 2600),
+    "rising": lambda i: i - 100_000,
+    "falling": lambda i: -i,
+    "tied": lambda i: 0,
+    "worst in the middle": lambda i: -abs(i - 50_000),
+}
+for name, level in SHAPES.items():
+    offset = rng.randrange(STEP)
+    sweeps = [
+        [(start + STEP * i, level(i)) for i in range(100_000)] for start in (30_000, 30_000 + offset)
+    ]
+    assess, check = write_sweeps(sweeps)
+
+    def ranked(readings):
+        return [f for f, _ in sorted(readings, key=lambda reading: (-reading[1], reading[0]))]
+
+    every, _ = every_peak(f"{check} --spacing {STEP}kHz")
+    assert frequencies_in(every) == ranked(sweeps[0]) + ranked(sweeps[1]), name
+
+    listed, crowded = [], set()
+    for frequency in ranked(sweeps[0] + sweeps[1]):
+        if frequency not in crowded:
+            listed.append(frequency)
+            crowded.update(range(frequency - STEP + 1, frequency + STEP))
+    every, _ = every_peak(f"{assess} --spacing {STEP}kHz")
+    assert frequencies_in(every) == listed, name
