@@ -22,7 +22,7 @@ Build it with `stet build`, which needs a C compiler. That writes tmp/main, and 
 
 Successive frequencies are neighbors only if they're closer together than `--spacing`, so each reading in a list of final measurements can be a peak. For a sweep, set the spacing wider than the sweep's step, or the flanks of an emission will be listed too.
 
-`--within` lists only the peaks that come near the limit, for `check` or `assess`. It takes a number from 0 to 1000 followed by `dB`. The peaks are picked as usual, so raise `--peaks` to see more than six, and then those with a larger margin are left out. **The worst point is always listed,** so if nothing comes that near, it's the only row. Verdicts, notes, holes and the exit code don't change.
+`--within` lists only the peaks that come near the limit, for `check` or `assess`. It takes a number from 0 to 1000 followed by `dB`. The peaks are picked as usual, and then those with a larger margin are left out. To see all that come near, set `--peaks` to 1000000, which takes only seconds even on millions of readings. **The worst point is always listed,** so if nothing comes that near, it's the only row. Verdicts, notes, holes and the exit code don't change.
 
     $ ../tmp/main check scans/router.csv $TABLES --spacing 5MHz --peaks 100 --within 12.5dB
     scans/router.csv: FAIL
@@ -151,5 +151,6 @@ A peak is a reading with a smaller margin than its neighbors, and a flat top cou
 - Reading options and files, and finding a plan's files. That includes accepting a good file, and telling segments, declared gaps and comments apart. It also includes that every other line below a header is read as a row or refuses its file, unless it's blank.
 - Writing the reports: that they show all that was handed over, in order and under the right names, with the right notes and counts, and the lowest five holes. That `compare` names the scans that weren't compared, and that `--within` changes no note, are part of this.
 - That reordering a plan lists the same peaks.
+- That a high `--peaks` is quick.
 - Whether an error exits with 2 or 3.
 - The older module, and that it follows its known rules. It was written from the spec, since the lab's source wasn't supplied.

@@ -466,15 +466,28 @@ fn space_out(ranked: [Judged], spacing: Frequency, count: PeakCount) -> List<Siz
       or (result.size == count and every place in result { place < at })
   }
 
-  var listed = List<Size>()
+  // Each listed peak is kept under its slot too, so a peak is compared with three others at most.
+  var listed = List<Size>(), in_slot = Map<Int, Size>()
   for at, peak in ranked {
     invariant every place in listed { place < at }
+    invariant every place in listed { in_slot.get(slot_of(ranked[place], spacing)) == place }
+    invariant every _, place in in_slot { listed.has(place) }
 
     if listed.size == count { break }
-    if listed.all(place => (peak.frequency - ranked[place].frequency).abs() >= spacing) {
+    slot = slot_of(peak, spacing)
+    is_crowded = [slot - 1, slot, slot + 1].any(near => {
+      in_slot.get(near) is some(place) and are_neighbors(ranked[place], peak, spacing)
+    })
+
+    if not is_crowded {
       listed.push(at)
+      in_slot[slot] = at
     }
   }
 
   listed
 }
+
+// Frequencies are divided into slots as wide as the spacing. So a slot has room for only one listed
+// peak, and any peak that's too close to it is in the same slot or the next on either side.
+fn slot_of(peak: Judged, spacing: Frequency) -> Int { peak.frequency.units / spacing.units }
