@@ -1139,3 +1139,40 @@ test "where segments overlap, a slope is blamed only for what it does to the lim
     }
   })
 }
+
+const windows_degree: [u8] = [0xb0]
+const windows_micro: [u8] = [0xb5]
+
+test "an export with a degree sign in a comment, or a micro sign in its header, is read"
+    with scenarios {
+  degree = each(copy "°".bytes, copy windows_degree)
+  micro = each("u", "\u{b5}", "\u{3bc}")
+  with_bench(() => {
+    rows = "100,20\n# 500,90\n#\n#,,\n#\tambient\n600,30\n"
+    write_file("scan.csv", concat(["#Exported at 23 ", degree, "C\nMHz,dB{micro}V\n{rows}"]))
+    expect run_command(check_on_bench) == CommandResult {
+      stdout: """
+        scan.csv: PASS
+          2 readings from 100 to 600 MHz
+          peak MHz   level   limit   margin
+               600  30.000  37.000   +7.000
+               100  20.000  30.000  +10.000
+
+        """,
+    }
+  })
+}
+
+test "a header that isn't UTF-8 is refused with its line" with scenarios {
+  with_bench(() => {
+    write_file("scan.csv", concat([
+      "# 23 ",
+      windows_degree,
+      "C\nMHz,dB",
+      windows_micro,
+      "V\n100,20\n",
+    ]))
+    expect run_command(check_on_bench)
+      == CommandResult { exit_code: 2, stderr: "margins: scan.csv:2: the data isn't valid UTF-8\n" }
+  })
+}
