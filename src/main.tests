@@ -1176,3 +1176,41 @@ test "a header that isn't UTF-8 is refused with its line" with scenarios {
       == CommandResult { exit_code: 2, stderr: "margins: scan.csv:2: the data isn't valid UTF-8\n" }
   })
 }
+
+// A good test's files.
+table TestFile | path: Str       | text: Str {
+  plan         | "unit/plan.csv" | "group,scan,tables\nh,h.csv,t.csv\n"
+  scan         | "unit/h.csv"    | "MHz,dBuV\n30,1\n1000,1\n"
+  correction   | "unit/t.csv"    | "scale,log\nMHz,dB\n30,0\n1000,0\n"
+  limit        | "limit.csv"     | "scale,log\nfrom_MHz,to_MHz,from_dB,to_dB\n30,1000,40,40\n"
+}
+
+type HighByte = u8 where it >= 0x80
+
+test "any bytes may be in a comment, and any other line that isn't UTF-8 is named" (
+  drawn: List<u8>,
+  stray: HighByte,
+  position: u8,
+) with scenarios {
+  // One such byte is never UTF-8 if a letter follows it and a space comes before.
+  junk = concat([drawn.filter(byte => byte is not '\n' | '\r'), " ", [u8(stray)], "C"])
+  with_bench(() => {
+    for file in TestFile.all { write_file(file.path, file.text) }
+    good = run_command("{assess} --step 1GHz")
+    expect good.exit_code == 0
+
+    for file in TestFile.all {
+      lines = file.text.lines().map(line => "{line}\n")
+      at = Int(position) % (lines.size + 1)
+      (above, below) = (lines[..at].join(""), lines[at..].join(""))
+      write_file(file.path, concat([above, "# ", junk, "\n", below]))
+      expect run_command("{assess} --step 1GHz") == good
+
+      write_file(file.path, concat([above, "1", junk, "\n", below]))
+      refused = run_command("{assess} --step 1GHz")
+      expect refused.exit_code == 2 and refused.stdout == ""
+      expect refused.stderr.starts_with("margins: {file.path}:{at + 1}: ")
+      write_file(file.path, file.text)
+    }
+  })
+}
