@@ -83,7 +83,7 @@ Limit segments that meet or overlap form one band. A hole is a stretch of a band
 | 3 | The report couldn't be written, or a change couldn't be explained. |
 
 ## Files
-The files are CSV. A table begins with the scale of its frequency axis, `log` or `linear`. A header may have Hz, kHz or GHz in place of MHz.
+The files are CSV, in UTF-8. A comment is skipped even if it isn't UTF-8, but any other line that isn't refuses the file, and the message gives its number. A table begins with the scale of its frequency axis, `log` or `linear`. A header may have Hz, kHz or GHz in place of MHz, and dBµV, with a micro sign or a Greek mu, in place of dBuV.
 
     A scan       A correction table  A limit line
     MHz,dBuV     scale,log           scale,log

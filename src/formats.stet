@@ -15,10 +15,10 @@ pub spec fn is_in_order(readings: [Point]) -> Bool {
 }
 
 // Returns the readings in order of frequency.
-pub fn read_scan(text: Str) -> List<Point> {
+pub fn read_scan(contents: [u8]) -> List<Point> {
   claim if succeeds { result.size > 0 and is_in_order(result) }
 
-  var sheet = Sheet.new(text), readings = List<Point>()
+  var sheet = Sheet.new(contents), readings = List<Point>()
   unit = sheet.read_header("UNIT,dBuV")
   while sheet.next_row() is some(row) { readings.push(row.point(unit)) }
   if readings.is_empty() { fail sheet.error("a scan needs at least one reading") }
@@ -26,8 +26,8 @@ pub fn read_scan(text: Str) -> List<Point> {
   readings
 }
 
-pub fn read_correction(text: Str) -> Correction {
-  var sheet = Sheet.new(text), rows = List<Point>()
+pub fn read_correction(contents: [u8]) -> Correction {
+  var sheet = Sheet.new(contents), rows = List<Point>()
   scale = sheet.read_scale()
   unit = sheet.read_header("UNIT,dB")
   while sheet.next_row() is some(row) {
@@ -46,8 +46,8 @@ pub fn read_correction(text: Str) -> Correction {
   Correction { scale, rows }
 }
 
-pub fn read_limit(text: Str) -> LimitLine {
-  var sheet = Sheet.new(text), segments = List<Segment>(), declared_gaps = List<Band>()
+pub fn read_limit(contents: [u8]) -> LimitLine {
+  var sheet = Sheet.new(contents), segments = List<Segment>(), declared_gaps = List<Band>()
   scale = sheet.read_scale()
   unit = sheet.read_header("from_UNIT,to_UNIT,from_dB,to_dB")
   while sheet.next_row() is some(row) {
@@ -82,7 +82,7 @@ fn is_file_name(name: Str) -> Bool {
   not name.has('\u{0}') and name.split('/').all(part => part is not "" | "." | "..")
 }
 
-pub fn read_plan(text: Str) -> List<PlanRow> {
+pub fn read_plan(contents: [u8]) -> List<PlanRow> {
   claim if succeeds { result.size > 0 }
   claim if succeeds {
     every j in 0..result.size {
@@ -90,7 +90,7 @@ pub fn read_plan(text: Str) -> List<PlanRow> {
     }
   }
 
-  var sheet = Sheet.new(text), plan = List<PlanRow>(), scans = Set<Text>()
+  var sheet = Sheet.new(contents), plan = List<PlanRow>(), scans = Set<Text>()
   sheet.read_plan_header()
   while sheet.next_row() is some(row) {
     sweep = row.sweep()
@@ -106,18 +106,19 @@ pub fn read_plan(text: Str) -> List<PlanRow> {
   plan
 }
 
-// A file that's being read. `line` is the number of the last line that was read.
+// A file that's being read. `line` is the number of the last line that was read. The lines are kept
+// as bytes, since a comment needn't be UTF-8. The reader refuses any other line that isn't.
 type Sheet {
-  lines: List<Str>,
+  lines: List<[u8]>,
   reader: csv.LineReader,
   line: Size = 0,
   is_past_header: Bool = false,
   is_plan: Bool = false,
 }
 
-fn Sheet.new(text: Str) -> Sheet {
+fn Sheet.new(contents: [u8]) -> Sheet {
   Sheet {
-    lines: text.trim_prefix("\u{feff}").lines(),
+    lines: (contents.strip_prefix("\u{feff}") else contents).lines(),
     reader: csv.line_reader_with(csv.Options { comment: '#' }),
   }
 }
@@ -146,9 +147,9 @@ fn Sheet.next_row(edit self) -> Row? {
 
 // The rule for comments below a header. Any other line that starts with # may be data, such as a
 // spreadsheet's #N/A or a group's name, and skipping it could pass a bad scan.
-fn is_comment(line: Str) -> Bool {
+fn is_comment(line: [u8]) -> Bool {
   rest = line.strip_prefix("#") else return false
-  rest.starts_with(" ") or rest.starts_with("\t") or rest.bytes.all(byte => byte == ',')
+  rest.starts_with(" ") or rest.starts_with("\t") or rest.all(byte => byte == ',')
 }
 
 fn Sheet.hash_error(self) -> BadInput {
@@ -171,8 +172,11 @@ fn Sheet.read_scale(edit self) -> Scale {
 fn Sheet.read_header(edit self, pattern: Str) -> Unit {
   if @next_row() is some(row) {
     @is_past_header = true
+
+    // The micro sign and the Greek mu look alike, and exports have either.
+    header = row.cells.join(",").replace("dB\u{b5}V", "dBuV").replace("dB\u{3bc}V", "dBuV")
     for unit in Unit.all {
-      if row.cells.join(",") == pattern.replace("UNIT", unit.symbol) { return unit }
+      if header == pattern.replace("UNIT", unit.symbol) { return unit }
     }
   }
 

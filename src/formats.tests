@@ -20,6 +20,11 @@ test "comments and a spreadsheet's habits are accepted" {
   expect read_limit(text) == LimitLine(:log, [flat(1, 2, 3)])
 }
 
+test "a byte order mark is skipped, even if a second export has doubled it" {
+  marks = "\u{feff}".repeat(each(1, 2))
+  expect read_scan("{marks}{each("", "#Note\n")}MHz,dBuV\n30,1") == [point(30, 1)]
+}
+
 test "a table has to declare its scale" {
   expect read_correction(
     each("", "MHz,dB\n1,0\n2,0", "scale,cubic\nMHz,dB\n1,0\n2,0")

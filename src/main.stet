@@ -93,24 +93,24 @@ fn read_within_option(value: Text?) -> Cutoff? {
   }
 }
 
-fn load<T: Owned>(file: cli.File, parse: fn(Str) -> T fails BadInput) -> T {
+fn load<T: Owned>(file: cli.File, parse: fn([u8]) -> T fails BadInput) -> T {
   load_path(file.path(), name_of(file), parse)
 }
 
 fn load_inside<T: Owned>(
   folder: cli.File,
   name: FileName,
-  parse: fn(Str) -> T fails BadInput,
+  parse: fn([u8]) -> T fails BadInput,
 ) -> T {
   path = folder.path().inside(system.decode_file_name(name.bytes))
     else panic("a plan's file names stay inside its folder")
   load_path(path, "{name_of(folder).trim_suffix("/")}/{name}", parse)
 }
 
-fn load_path<T: Owned>(path: Path, name: Str, parse: fn(Str) -> T fails BadInput) -> T {
-  text = io.read_text(path) catch e { fail Failure { exit_code: bad_input, message: e.unquoted() } }
+fn load_path<T: Owned>(path: Path, name: Str, parse: fn([u8]) -> T fails BadInput) -> T {
+  contents = io.read(path) catch e { fail Failure { exit_code: bad_input, message: e.unquoted() } }
 
-  parse(text) catch e {
+  parse(contents) catch e {
     fail Failure { exit_code: bad_input, message: "{name}:{e.line}: {e.problem}" }
   }
 }
