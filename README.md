@@ -149,7 +149,7 @@ A peak is a reading with a smaller margin than its neighbors, and a flat top cou
 **Only tested**
 - The log formula. On a log scale, the rules above take its levels on trust, so the margins and verdicts between rows depend on it.
 - Reading options and files, and finding a plan's files. That includes accepting a good file, and telling segments, declared gaps and comments apart. It also includes that every other line below a header is read as a row or refuses its file, unless it's blank.
-- Writing the reports: that they show all that was handed over, in order and under the right names, with the right notes and counts, and the lowest five holes. That `compare` names the scans that weren't compared, and that `--within` changes no note, are part of this.
+- Writing the reports: that they show all that was handed over, in order and under the right names, with the right notes and counts, and the lowest five holes. That `--within` changes no note is part of this, and so is naming the scans that weren't compared.
 - That reordering a plan lists the same peaks.
 - That a high `--peaks` is quick.
 - Whether an error exits with 2 or 3.

@@ -53,13 +53,12 @@ pub fn Comparison.worst_excess(self) -> Change? {
   if worst.effect is :moved(least, _) and least < 0 { worst } else { none }
 }
 
-// Some segment of the line applies to some reading.
+spec fn is_limited(limit: LimitLine, frequency: Frequency) -> Bool {
+  any segment in limit.segments { segment.from.frequency <= frequency <= segment.to.frequency }
+}
+
 pub spec fn has_limit(limit: LimitLine, readings: [Point]) -> Bool {
-  any reading in readings {
-    any segment in limit.segments {
-      segment.from.frequency <= reading.frequency <= segment.to.frequency
-    }
-  }
+  any reading in readings { is_limited(limit, reading.frequency) }
 }
 
 pub fn compare(setup: BasicSetup, readings: [Point]) -> Comparison {
@@ -124,6 +123,11 @@ pub fn compare(setup: BasicSetup, readings: [Point]) -> Comparison {
   var changes = List<Change>()
   for i, reading in readings {
     invariant lists_changes_before(i, changes, setup, readings, past.margins)
+
+    // The older module gave a margin to just the readings that have a limit.
+    invariant every j in 0..i {
+      (past.margins[j] is not none) == is_limited(setup.limit, readings[j].frequency)
+    }
 
     if explain(setup, reading, past.margins[i]) is some(change) { changes.push(change) }
   }
@@ -275,6 +279,10 @@ fn explain(setup: BasicSetup, reading: Point, old_margin: Margin?) -> Change? {
   }
 
   claim if succeeds and result is some(change) { is_account_of(change, setup, reading, old_margin) }
+  claim if succeeds {
+    (old_margin is not none) == is_limited(setup.limit, reading.frequency)
+  }
+
   claim if is_old_margin(old_margin, setup, reading) { succeeds }
 
   frequency = reading.frequency
