@@ -1,17 +1,37 @@
 // These tests run the real main on a simulated machine.
 import server/scenarios { CommandResult, run_command, start_command, write_file }
 
-const tables = "--limit limit --antenna antenna --cable cable"
+const tables = "--limit limit.csv --antenna antenna.csv --cable cable.csv"
+const assess_unit = "assess unit --limit limit.csv --spacing 5MHz"
+const limit_heading = "scale,log\nfrom_MHz,to_MHz,from_dB,to_dB\n"
+const zero_table = "scale,log\nMHz,dB\n1,0\n2000,0\n"
 
-// At 100 MHz the antenna adds 20 dB, the cable 1 dB, and the limit is 40.
-fn with_lab(scene: fn()) {
+// Every table adds 0 dB, so a level is just its reading. The limit steps from 40 to 47 at 230 MHz.
+fn with_zero_tables(scene: fn()) {
   scenarios.run(
     main,
     autostart: false,
     files: [
-      ("antenna", "scale,log\nMHz,dB\n10,10\n1000,30\n"),
-      ("cable", "scale,linear\nMHz,dB\n1,1\n900,1\n"),
-      ("limit", "scale,log\nfrom_MHz,to_MHz,from_dB,to_dB\n10,100,60,40\n100,1000,47,47\n"),
+      ("antenna.csv", zero_table),
+      ("cable.csv", zero_table),
+      ("unit/zero.csv", zero_table),
+      ("limit.csv", "{limit_heading}30,230,40,40\n230,1000,47,47\n"),
+    ],
+    scene,
+  )
+}
+
+// The antenna's table and the limit are sloped, so today's margins differ from the older module's.
+// At 100 MHz the antenna adds 20 dB, the cable 1 dB, and the limit steps from 40 to 47. The scan
+// `quiet` passes, `step` fails on that step, and `wide` goes beyond both tables.
+fn with_sloped_tables(scene: fn()) {
+  scenarios.run(
+    main,
+    autostart: false,
+    files: [
+      ("antenna.csv", "scale,log\nMHz,dB\n10,10\n1000,30\n"),
+      ("cable.csv", "scale,linear\nMHz,dB\n1,1\n900,1\n"),
+      ("limit.csv", "{limit_heading}10,100,60,40\n100,1000,47,47\n"),
       ("quiet", "MHz,dBuV\n10,9\n20,-10\n100,15\n"),
       ("step", "MHz,dBuV\n10,9\n100,20\n"),
       ("wide", "MHz,dBuV\n5,0\n10,9\n950,0\n"),
@@ -20,8 +40,23 @@ fn with_lab(scene: fn()) {
   )
 }
 
+fn write_limit(rows: [Str]) {
+  write_file("limit.csv", "{limit_heading}{rows.join("\n")}\n")
+}
+
+// Gives the antenna's and the cable's tables another range, in MHz.
+fn write_zero_tables(from: Int, to: Int) {
+  for name in ["antenna.csv", "cable.csv"] {
+    write_file(name, "scale,log\nMHz,dB\n{from},0\n{to},0\n")
+  }
+}
+
+fn write_plan(rows: [Str]) {
+  write_file("unit/plan.csv", "group,scan,tables\n{rows.join("\n")}\n")
+}
+
 test "a scan that passes lists its peaks" with scenarios {
-  with_lab(() => {
+  with_sloped_tables(() => {
     expect run_command("check quiet {tables} --spacing 90MHz") == CommandResult {
       stdout: """
         quiet: PASS
@@ -40,7 +75,7 @@ test "a scan that passes lists its peaks" with scenarios {
 }
 
 test "six peaks are listed, unless --peaks says otherwise" with scenarios {
-  with_lab(() => {
+  with_sloped_tables(() => {
     // There are eight peaks, and the antenna makes each worse than the one before.
     rows = List.filled_by(8, i => "{i + 1}10,0\n{i + 1}20,-30\n")
     write_file("comb", "MHz,dBuV\n{rows.join("")}")
@@ -52,7 +87,7 @@ test "six peaks are listed, unless --peaks says otherwise" with scenarios {
 }
 
 test "a quieter second sweep doesn't hide an emission that's over the limit" with scenarios {
-  with_lab(() => {
+  with_sloped_tables(() => {
     // There's a broad emission at 300 MHz, and a narrow one at 800 MHz. The reading at 600 MHz
     // stands alone, and is under the limit.
     loud = "200,30\n250,35\n300,40\n350,35\n400,30\n600,0\n800,20\n"
@@ -66,7 +101,7 @@ test "a quieter second sweep doesn't hide an emission that's over the limit" wit
 }
 
 test "scans that don't pass say why" with scenarios {
-  with_lab(() => {
+  with_sloped_tables(() => {
     expect run_command("check step wide {tables} --spacing 1GHz") == CommandResult {
       exit_code: 1,
       stdout: """
@@ -90,7 +125,7 @@ test "scans that don't pass say why" with scenarios {
 }
 
 test "one scan that doesn't pass is enough to exit with 1" with scenarios {
-  with_lab(() => {
+  with_sloped_tables(() => {
     for scans in ["wide quiet", "quiet wide", "step quiet"] {
       expect run_command("check {scans} {tables} --spacing 1MHz").exit_code == 1
     }
@@ -98,7 +133,7 @@ test "one scan that doesn't pass is enough to exit with 1" with scenarios {
 }
 
 test "a comparison lists each change, and then the passes that are lost" with scenarios {
-  with_lab(() => {
+  with_sloped_tables(() => {
     expect run_command("compare step wide {tables}") == CommandResult {
       exit_code: 1,
       stdout: """
@@ -131,7 +166,7 @@ test "a comparison lists each change, and then the passes that are lost" with sc
 }
 
 test "a comparison exits with 0 if every past pass holds" with scenarios {
-  with_lab(() => {
+  with_sloped_tables(() => {
     write_file("loud", "MHz,dBuV\n10,90\n")
     expect run_command("compare quiet loud {tables} --summary")
       == CommandResult { stdout: "Past passes that no longer hold: 0 of 1\n" }
@@ -141,9 +176,9 @@ test "a comparison exits with 0 if every past pass holds" with scenarios {
 
 test "the summary counts only past passes, and one that's lost is enough to exit with 1"
     with scenarios {
-  with_lab(() => {
+  with_sloped_tables(() => {
     // This antenna's factor falls, so its log scale clears a scan that used to fail.
-    write_file("antenna", "scale,log\nMHz,dB\n10,30\n1000,10\n")
+    write_file("antenna.csv", "scale,log\nMHz,dB\n10,30\n1000,10\n")
     write_file("cleared", "MHz,dBuV\n200,25\n")
     write_file("steady", "MHz,dBuV\n10,0\n")
     expect run_command("compare cleared steady {tables}") == CommandResult {
@@ -172,7 +207,7 @@ test "the summary counts only past passes, and one that's lost is enough to exit
 }
 
 test "a file's name can't add a line to a report" with scenarios {
-  with_lab(() => {
+  with_sloped_tables(() => {
     write_file("a\u{1b}Eb", "MHz,dBuV\n10,90\n")  // To a terminal, ESC E starts a new line.
     report = run_command("check a\u{1b}Eb {tables} --spacing 1MHz").stdout
     expect report.starts_with("a\u{fffd}Eb: FAIL\n")
@@ -180,7 +215,7 @@ test "a file's name can't add a line to a report" with scenarios {
 }
 
 test "a change that can't be explained gives no report" with scenarios {
-  with_lab(() => {
+  with_sloped_tables(() => {
     Legacy.compare.answer_next(legacy.OldResult { passed: true, margins: [41, 14.182] })
     expect run_command("compare step {tables}") == CommandResult {
       exit_code: 3,
@@ -196,7 +231,7 @@ test "a change that can't be explained gives no report" with scenarios {
 }
 
 test "bad input gives no verdict at all" with scenarios {
-  with_lab(() => {
+  with_sloped_tables(() => {
     write_file("bad", "MHz,dBuV\n10,9\n20,high\n")
     expect run_command("check quiet bad {tables} --spacing 1MHz") == CommandResult {
       exit_code: 2,
@@ -224,7 +259,7 @@ test "bad input gives no verdict at all" with scenarios {
 }
 
 test "a loud reading whose frequency is a spreadsheet's error doesn't leave a pass" with scenarios {
-  with_lab(() => {
+  with_sloped_tables(() => {
     // These are from a newer Excel, Google Sheets, a German Excel and a column that's too narrow.
     for cell in ["#SPILL!", "#ERROR!", "#NV", "###", "#N/A "] {
       write_file("export", "MHz,dBuV\n10,9\n{cell},90\n")
@@ -236,45 +271,32 @@ test "a loud reading whose frequency is a spreadsheet's error doesn't leave a pa
 }
 
 test "a second table is refused, since dropping a loss could pass a scan" with scenarios {
-  with_lab(() => {
+  with_sloped_tables(() => {
     for command in ["check quiet --spacing 1MHz", "compare quiet"] {
-      refused = run_command("{command} {tables} --cable cable")
+      refused = run_command("{command} {tables} --cable cable.csv")
       expect refused.exit_code == 2 and refused.stdout == ""
     }
   })
 }
 
 test "repeating --summary is harmless" with scenarios {
-  with_lab(() => {
+  with_sloped_tables(() => {
     expect run_command("compare quiet {tables} --summary --summary")
       == CommandResult { stdout: "Past passes that no longer hold: 0 of 1\n" }
   })
 }
 
 test "a report that's lost isn't a pass" with scenarios {
-  with_lab(() => {
+  with_sloped_tables(() => {
     process = start_command("check quiet {tables} --spacing 1MHz")
     process.close_output()
     expect process.wait_for_exit(1m) == 3
   })
 }
 
-const limit_heading = "scale,log\nfrom_MHz,to_MHz,from_dB,to_dB\n"
-
-// The tables add 0 dB, and the limit is a flat 40.
-fn with_plain_lab(scene: fn()) {
-  zero = "scale,log\nMHz,dB\n1,0\n2000,0\n"
-  scenarios.run(
-    main,
-    autostart: false,
-    files: [("antenna", zero), ("cable", zero), ("limit", "{limit_heading}30,1000,40,40\n")],
-    scene,
-  )
-}
-
 test "a reading in a declared gap is counted, and doesn't stop a pass" with scenarios {
-  with_plain_lab(() => {
-    write_file("limit", "{limit_heading}30,230,40,40\n230,231,none,none\n231,1000,47,47\n")
+  with_zero_tables(() => {
+    write_limit(["30,230,40,40", "230,231,none,none", "231,1000,47,47"])
     write_file("scan", "MHz,dBuV\n230,39\n230.5,90\n400,35\n")
     expect run_command("check scan {tables} --spacing 5MHz") == CommandResult {
       stdout: """
@@ -291,8 +313,8 @@ test "a reading in a declared gap is counted, and doesn't stop a pass" with scen
 }
 
 test "a declared gap lifts no limit that it overlaps, and no boundary is blamed" with scenarios {
-  with_plain_lab(() => {
-    write_file("limit", "{limit_heading}200,300,none,none\n30,230,40,40\n231,1000,47,47\n")
+  with_zero_tables(() => {
+    write_limit(["200,300,none,none", "30,230,40,40", "231,1000,47,47"])
     write_file("scan", "MHz,dBuV\n220,41\n230,39\n230.5,90\n231,46\n")
     expect run_command("compare scan {tables}") == CommandResult {
       stdout: """
@@ -310,24 +332,24 @@ test "a declared gap lifts no limit that it overlaps, and no boundary is blamed"
 }
 
 test "half of a declared gap gives no verdict" with scenarios {
-  with_plain_lab(() => {
-    write_file("limit", "{limit_heading}30,230,40,40\n230,231,none,47\n231,1000,47,47\n")
+  with_zero_tables(() => {
+    write_limit(["30,230,40,40", "230,231,none,47", "231,1000,47,47"])
     write_file("scan", "MHz,dBuV\n100,30\n")
     expect run_command("check scan {tables} --spacing 5MHz") == CommandResult {
       exit_code: 2,
-      stderr: "margins: limit:4: a gap needs none for both of its levels\n",
+      stderr: "margins: limit.csv:4: a gap needs none for both of its levels\n",
     }
   })
 }
 
 test "a mistyped end of a limit segment gives no verdict, from either command" with scenarios {
-  with_plain_lab(() => {
-    write_file("limit", "{limit_heading}30,230,40,40\n231,1000,47,47\n")
+  with_zero_tables(() => {
+    write_limit(["30,230,40,40", "231,1000,47,47"])
     write_file("scan", "MHz,dBuV\n100,30\n230.5,90\n400,35\n")
     for command in ["check scan --spacing 5MHz", "compare scan", "compare scan --summary"] {
       expect run_command("{command} {tables}") == CommandResult {
         exit_code: 2,
-        stderr: "margins: limit:4: no row covers the gap from 230 to 231 MHz. If it's meant, declare it with the row 230,231,none,none\n",
+        stderr: "margins: limit.csv:4: no row covers the gap from 230 to 231 MHz. If it's meant, declare it with the row 230,231,none,none\n",
       }
     }
   })
@@ -335,19 +357,20 @@ test "a mistyped end of a limit segment gives no verdict, from either command" w
 
 test "a gap with no reading in it is refused too, and the row to add is in the file's unit"
     with scenarios {
-  with_plain_lab(() => {
+  with_zero_tables(() => {
     rows = "500000,1000000,47,47\n30000,300500,40,40\n100000,200000,38,38\n"
-    write_file("limit", "scale,log\nfrom_kHz,to_kHz,from_dB,to_dB\n{rows}")
+    write_file("limit.csv", "scale,log\nfrom_kHz,to_kHz,from_dB,to_dB\n{rows}")
     write_file("scan", "MHz,dBuV\n100,30\n600,35\n")
     expect run_command("compare scan {tables}") == CommandResult {
       exit_code: 2,
-      stderr: "margins: limit:5: no row covers the gap from 300.5 to 500 MHz. If it's meant, declare it with the row 300500,500000,none,none\n",
+      stderr: "margins: limit.csv:5: no row covers the gap from 300.5 to 500 MHz. If it's meant, declare it with the row 300500,500000,none,none\n",
     }
   })
 }
 
 test "each failure in a list of final measurements is a peak" with scenarios {
-  with_plain_lab(() => {
+  with_zero_tables(() => {
+    write_limit(["30,1000,40,40"])
     write_file("scan", "MHz,dBuV\n100,45\n400,42\n800,41\n")
     expect run_command("check scan {tables} --spacing 5MHz") == CommandResult {
       exit_code: 1,
@@ -366,7 +389,8 @@ test "each failure in a list of final measurements is a peak" with scenarios {
 }
 
 test "readings are neighbors just under the spacing, and not at it" with scenarios {
-  with_plain_lab(() => {
+  with_zero_tables(() => {
+    write_limit(["30,1000,40,40"])
     slope = "100,45\n104.999,44\n109.999,43\n112,41\n"
     write_file("scan", "MHz,dBuV\n{slope}200,38\n205,38\n300,37\n304,37\n308,37\n")
     expect run_command("check scan {tables} --spacing 5MHz") == CommandResult {
@@ -388,7 +412,8 @@ test "readings are neighbors just under the spacing, and not at it" with scenari
 }
 
 test "an emission that's swept in steps under the spacing is one peak" with scenarios {
-  with_plain_lab(() => {
+  with_zero_tables(() => {
+    write_limit(["30,1000,40,40"])
     loud = "100,41\n104,43\n108,45\n112,44\n116,42\n120,41\n"
     write_file("scan", "MHz,dBuV\n{loud}100,10\n108,10\n116,10\n")
     expect run_command("check scan {tables} --spacing 5MHz") == CommandResult {
@@ -405,28 +430,9 @@ test "an emission that's swept in steps under the spacing is one peak" with scen
   })
 }
 
-const assess = "assess unit --limit limit.csv --spacing 5MHz"
-
-// The folder has one table, which adds 0 dB. The limit steps from 40 to 47 at 230 MHz.
-fn with_unit(scene: fn()) {
-  scenarios.run(
-    main,
-    autostart: false,
-    files: [
-      ("limit.csv", "{limit_heading}30,230,40,40\n230,1000,47,47\n"),
-      ("unit/zero.csv", "scale,log\nMHz,dB\n1,0\n2000,0\n"),
-    ],
-    scene,
-  )
-}
-
-fn write_plan(rows: [Str]) {
-  write_file("unit/plan.csv", "group,scan,tables\n{rows.join("\n")}\n")
-}
-
 test "each sweep gets its own row's tables, and a group's rows needn't be together" with scenarios {
-  with_unit(() => {
-    write_file("limit.csv", "{limit_heading}30,230,40,40\n230,1000,48,48\n")
+  with_zero_tables(() => {
+    write_limit(["30,230,40,40", "230,1000,48,48"])
     write_plan([
       "horizontal,h_low.csv,cal/bicon.csv,cal/pad.csv,cal/pad.csv",
       "# The hybrid antenna has its cable built in.",
@@ -442,7 +448,7 @@ test "each sweep gets its own row's tables, and a group's rows needn't be togeth
     write_file("unit/cal/horn.csv", "scale,log\nMHz,dB\n100,10\n1600,26\n")
     write_file("unit/cal/cable.csv", "scale,linear\nMHz,dB\n200,1\n1000,5\n")
     write_file("unit/cal/preamp.csv", "scale,log\nMHz,dB\n100,-20\n1000,-20\n")
-    expect run_command("{assess} --step 300MHz") == CommandResult {
+    expect run_command("{assess_unit} --step 300MHz") == CommandResult {
       stdout: """
         unit: PASS
           h_low.csv (horizontal): PASS
@@ -467,11 +473,11 @@ test "each sweep gets its own row's tables, and a group's rows needn't be togeth
 }
 
 test "a sweep that stops short of the limit's end leaves its test incomplete" with scenarios {
-  with_unit(() => {
+  with_zero_tables(() => {
     write_plan(["vertical,v.csv,zero.csv", "horizontal,h.csv,zero.csv"])
     write_file("unit/v.csv", "MHz,dBuV\n30,30\n200,35\n")
     write_file("unit/h.csv", "MHz,dBuV\n30,31\n280,36\n530,37\n780,38\n")
-    expect run_command("{assess} --step 250MHz --peaks 3") == CommandResult {
+    expect run_command("{assess_unit} --step 250MHz --peaks 3") == CommandResult {
       exit_code: 1,
       stdout: """
         unit: INCOMPLETE
@@ -493,13 +499,13 @@ test "a sweep that stops short of the limit's end leaves its test incomplete" wi
 }
 
 test "each table that a sweep outruns gets a note, and those readings fill no hole" with scenarios {
-  with_unit(() => {
+  with_zero_tables(() => {
     write_plan(["main,low.csv,zero.csv", "main,high.csv,preamp.csv,zero.csv,cable.csv"])
     write_file("unit/low.csv", "MHz,dBuV\n20,70\n30,30\n230,33\n")
     write_file("unit/high.csv", "MHz,dBuV\n430,60\n630,55\n830,99\n1000,99\n")
     write_file("unit/preamp.csv", "scale,log\nMHz,dB\n100,-20\n700,-20\n")
     write_file("unit/cable.csv", "scale,linear\nMHz,dB\n30,2\n900,2\n")
-    expect run_command("{assess} --step 200MHz") == CommandResult {
+    expect run_command("{assess_unit} --step 200MHz") == CommandResult {
       exit_code: 1,
       stdout: """
         unit: INCOMPLETE
@@ -524,11 +530,10 @@ test "each table that a sweep outruns gets a note, and those readings fill no ho
 }
 
 test "holes are found band by band, and the lowest five are listed" with scenarios {
-  with_unit(() => {
-    write_file(
-      "limit.csv",
-      "{limit_heading}200,201,35,35\n30,65,40,40\n45,70,none,none\n65,100,42,42\n100,200,none,none\n",
-    )
+  with_zero_tables(() => {
+    write_limit([
+      "200,201,35,35", "30,65,40,40", "45,70,none,none", "65,100,42,42", "100,200,none,none",
+    ])
     write_plan(["a,a.csv,zero.csv", "b,b.csv,zero.csv"])
     write_file(
       "unit/a.csv",
@@ -538,7 +543,7 @@ test "holes are found band by band, and the lowest five are listed" with scenari
       "unit/b.csv",
       "MHz,dBuV\n30,20\n41,20\n52,20\n63,20\n74,20\n85,20\n199.9,20\n201.1,20\n",
     )
-    expect run_command("{assess} --step 10MHz --peaks 2") == CommandResult {
+    expect run_command("{assess_unit} --step 10MHz --peaks 2") == CommandResult {
       exit_code: 1,
       stdout: """
         unit: INCOMPLETE
@@ -566,11 +571,11 @@ test "holes are found band by band, and the lowest five are listed" with scenari
 }
 
 test "one list of peaks keeps the spacing across sweeps and groups" with scenarios {
-  with_unit(() => {
+  with_zero_tables(() => {
     write_plan(["vertical,v.csv,zero.csv", "horizontal,h.csv,zero.csv"])
     write_file("unit/v.csv", "MHz,dBuV\n103,44\n230,41\n400,45\n605,44\n800,43\n")
     write_file("unit/h.csv", "MHz,dBuV\n100,45\n106,42\n230,41\n402,45\n600,44\n")
-    expect run_command("{assess} --step 150MHz --peaks 8") == CommandResult {
+    expect run_command("{assess_unit} --step 150MHz --peaks 8") == CommandResult {
       exit_code: 1,
       stdout: """
         unit: FAIL
@@ -604,12 +609,12 @@ test "one list of peaks keeps the spacing across sweeps and groups" with scenari
 }
 
 test "a peak is found within its own sweep, so no flank is listed" with scenarios {
-  with_unit(() => {
-    write_file("limit.csv", "{limit_heading}100,120,40,40\n")
+  with_zero_tables(() => {
+    write_limit(["100,120,40,40"])
     write_plan(["horizontal,h.csv,zero.csv", "vertical,v.csv,zero.csv"])
     write_file("unit/h.csv", "MHz,dBuV\n100,30\n104,33\n108,36\n112,40\n116,35\n120,31\n")
     write_file("unit/v.csv", "MHz,dBuV\n102,10\n106,10\n110,10\n114,12\n118,20\n")
-    expect run_command("{assess} --step 4MHz") == CommandResult {
+    expect run_command("{assess_unit} --step 4MHz") == CommandResult {
       stdout: """
         unit: PASS
           h.csv (horizontal): PASS
@@ -628,10 +633,10 @@ test "a peak is found within its own sweep, so no flank is listed" with scenario
 }
 
 test "a scan that's in two rows gives no verdict" with scenarios {
-  with_unit(() => {
+  with_zero_tables(() => {
     write_plan(["horizontal,h.csv,zero.csv", "vertical,h.csv,zero.csv"])
     write_file("unit/h.csv", "MHz,dBuV\n30,30\n1000,30\n")
-    expect run_command("{assess} --step 1000MHz") == CommandResult {
+    expect run_command("{assess_unit} --step 1000MHz") == CommandResult {
       exit_code: 2,
       stderr: "margins: unit/plan.csv:3: an earlier row names the scan \"h.csv\"\n",
     }
@@ -639,11 +644,11 @@ test "a scan that's in two rows gives no verdict" with scenarios {
 }
 
 test "a table outside the folder gives no verdict" with scenarios {
-  with_unit(() => {
+  with_zero_tables(() => {
     write_plan(["horizontal,h.csv,../zero.csv"])
     write_file("unit/h.csv", "MHz,dBuV\n30,30\n1000,30\n")
-    write_file("zero.csv", "scale,log\nMHz,dB\n1,0\n2000,0\n")
-    expect run_command("{assess} --step 1000MHz") == CommandResult {
+    write_file("zero.csv", zero_table)
+    expect run_command("{assess_unit} --step 1000MHz") == CommandResult {
       exit_code: 2,
       stderr: "margins: unit/plan.csv:2: \"../zero.csv\" isn't a file name inside the plan's folder, with no empty, . or .. part\n",
     }
@@ -651,7 +656,7 @@ test "a table outside the folder gives no verdict" with scenarios {
 }
 
 test "any file of a test that's refused or missing gives no report" with scenarios {
-  with_unit(() => {
+  with_zero_tables(() => {
     write_file("unit/good.csv", "MHz,dBuV\n30,0\n")
     write_file("unit/bad.csv", "MHz,dBuV\n30,high\n")
     for (row, message) in [
@@ -662,13 +667,13 @@ test "any file of a test that's refused or missing gives no report" with scenari
     ] {
       write_file("unit/v.csv", "MHz,dBuV\n30,0\n")
       write_plan(["h,good.csv,zero.csv", row])
-      expect run_command("{assess} --step 1GHz")
+      expect run_command("{assess_unit} --step 1GHz")
         == CommandResult { exit_code: 2, stderr: "margins: {message}\n" }
     }
 
     write_plan(["h,good.csv,zero.csv"])
-    write_file("limit.csv", "{limit_heading}30,230,40,40\n231,1000,47,47\n")
-    refused = run_command("{assess} --step 1GHz")
+    write_limit(["30,230,40,40", "231,1000,47,47"])
+    refused = run_command("{assess_unit} --step 1GHz")
     expect refused.exit_code == 2
       and refused.stdout == ""
       and refused.stderr.starts_with("margins: limit.csv:4: ")
@@ -676,7 +681,7 @@ test "any file of a test that's refused or missing gives no report" with scenari
 }
 
 test "a folder is named as it was given, and needs a plan with a sweep" with scenarios {
-  with_unit(() => {
+  with_zero_tables(() => {
     command = "assess unit/ --limit limit.csv --spacing 5MHz --step 1GHz"
     expect run_command(command)
       == CommandResult { exit_code: 2, stderr: "margins: unit/plan.csv: no such file or folder\n" }
@@ -694,19 +699,19 @@ test "a folder is named as it was given, and needs a plan with a sweep" with sce
 }
 
 test "--step is required once, as a frequency with its unit" with scenarios {
-  with_unit(() => {
+  with_zero_tables(() => {
     write_plan(["h,h.csv,zero.csv"])
     write_file("unit/h.csv", "MHz,dBuV\n30,0\n")
-    expect run_command("{assess} --step 1GHz").exit_code == 0
+    expect run_command("{assess_unit} --step 1GHz").exit_code == 0
     for step in ["60", "0kHz"] {
-      expect run_command("{assess} --step {step}") == CommandResult {
+      expect run_command("{assess_unit} --step {step}") == CommandResult {
         exit_code: 2,
         stderr: "margins: --step must be a frequency above zero with its unit, such as 120kHz\n",
       }
     }
 
     for words in ["", " --step 1GHz --step 2GHz", " --step 1GHz --peaks 0", " --step 1GHz unit"] {
-      refused = run_command("{assess}{words}")
+      refused = run_command("{assess_unit}{words}")
       expect refused.exit_code == 2 and refused.stdout == ""
     }
   })
@@ -714,10 +719,10 @@ test "--step is required once, as a frequency with its unit" with scenarios {
 
 test "a table that's named twice has two notes, and a test with no margin has no peaks"
     with scenarios {
-  with_unit(() => {
+  with_zero_tables(() => {
     write_plan(["h,h.csv,zero.csv,zero.csv"])
     write_file("unit/h.csv", "MHz,dBuV\n2500,0\n")
-    expect run_command("{assess} --step 1GHz") == CommandResult {
+    expect run_command("{assess_unit} --step 1GHz") == CommandResult {
       exit_code: 1,
       stdout: """
         unit: INCOMPLETE
@@ -735,39 +740,28 @@ test "a table that's named twice has two notes, and a test with no margin has no
 }
 
 test "a name in a plan can't add a line to the report" with scenarios {
-  with_unit(() => {
+  with_zero_tables(() => {
     write_plan(["g\u{1b}E,s\u{1b}E,t\u{1b}E"])
     write_file("unit/s\u{1b}E", "MHz,dBuV\n30,0\n900,0\n")
     write_file("unit/t\u{1b}E", "scale,log\nMHz,dB\n1,0\n100,0\n")
-    report = run_command("{assess} --step 1GHz").stdout
+    report = run_command("{assess_unit} --step 1GHz").stdout
     expect not report.contains("\u{1b}") and report.count("\u{fffd}E") == 6
   })
 }
 
-const check_at_site =
-  "check --limit limit.csv --antenna antenna.csv --cable cable.csv --spacing 5MHz"
-
-// The antenna adds 10 dB, and the cable 2. The limit steps from 40 to 47 at 230 MHz.
-fn with_site(scene: fn()) {
-  antenna = "scale,log\nMHz,dB\n30,10\n1000,10\n"
-  scenarios.run(
-    main,
-    autostart: false,
-    files: [
-      ("limit.csv", "{limit_heading}30,230,40,40\n230,1000,47,47\n"),
-      ("antenna.csv", antenna),
-      ("cable.csv", "scale,log\nMHz,dB\n30,2\n900,2\n"),
-    ],
-    scene,
-  )
+// The antenna adds 10 dB, and the cable 2, so a cut that went by the bare readings would show.
+fn write_12_db_corrections() {
+  write_file("antenna.csv", "scale,log\nMHz,dB\n30,10\n1000,10\n")
+  write_file("cable.csv", "scale,log\nMHz,dB\n30,2\n900,2\n")
 }
 
 test "--within leaves out the far peaks, and the columns fit the rest" with scenarios {
-  with_site(() => {
+  with_zero_tables(() => {
+    write_12_db_corrections()
     levels = [5, 24, 6, 22, 4, 3, 4, 19, 3, 2, 3, 4, 5, 12, 2]
     sweep = List.filled_by(levels.size, i => "{100 + i},{levels[i]}\n")
     write_file("sweep.csv", "MHz,dBuV\n{sweep.join("")}")
-    expect run_command("{check_at_site} sweep.csv --within 10dB") == CommandResult {
+    expect run_command("check sweep.csv {tables} --spacing 5MHz --within 10dB") == CommandResult {
       stdout: """
         sweep.csv: PASS
           15 readings from 100 to 114 MHz
@@ -781,9 +775,10 @@ test "--within leaves out the far peaks, and the columns fit the rest" with scen
 }
 
 test "--within cuts final measurements too, and a margin that equals it stays" with scenarios {
-  with_site(() => {
+  with_zero_tables(() => {
+    write_12_db_corrections()
     write_file("finals.csv", "MHz,dBuV\n50,25.5\n100,25.499\n230,27\n400,32.5\n800,10\n")
-    expect run_command("{check_at_site} finals.csv --within 2.5dB") == CommandResult {
+    expect run_command("check finals.csv {tables} --spacing 5MHz --within 2.5dB") == CommandResult {
       stdout: """
         finals.csv: PASS
           5 readings from 50 to 800 MHz
@@ -798,9 +793,10 @@ test "--within cuts final measurements too, and a margin that equals it stays" w
 }
 
 test "--within 0dB keeps what's on or over the limit" with scenarios {
-  with_site(() => {
+  with_zero_tables(() => {
+    write_12_db_corrections()
     write_file("finals.csv", "MHz,dBuV\n50,28\n100,27.999\n230,31\n400,35.5\n800,10\n")
-    expect run_command("{check_at_site} finals.csv --within 0dB") == CommandResult {
+    expect run_command("check finals.csv {tables} --spacing 5MHz --within 0dB") == CommandResult {
       exit_code: 1,
       stdout: """
         finals.csv: FAIL
@@ -817,10 +813,11 @@ test "--within 0dB keeps what's on or over the limit" with scenarios {
 }
 
 test "--within still lists six peaks at most, and leaves each scan's notes alone" with scenarios {
-  with_site(() => {
+  with_zero_tables(() => {
+    write_12_db_corrections()
     write_file("a.csv", "MHz,dBuV\n40,20\n50,21\n60,22\n70,23\n80,24\n90,25\n100,26\n110,5\n")
     write_file("b.csv", "MHz,dBuV\n20,50\n60,23\n300,15\n950,30\n")
-    expect run_command("{check_at_site} a.csv b.csv --within 10dB") == CommandResult {
+    expect run_command("check a.csv b.csv {tables} --spacing 5MHz --within 10dB") == CommandResult {
       exit_code: 1,
       stdout: """
         a.csv: PASS
@@ -848,9 +845,10 @@ test "--within still lists six peaks at most, and leaves each scan's notes alone
 
 test "the worst point is listed even if it's beyond --within, but not a peak that ties with it"
     with scenarios {
-  with_site(() => {
+  with_zero_tables(() => {
+    write_12_db_corrections()
     write_file("finals.csv", "MHz,dBuV\n50,10\n100,13\n400,20\n")
-    expect run_command("{check_at_site} finals.csv --within 10dB") == CommandResult {
+    expect run_command("check finals.csv {tables} --spacing 5MHz --within 10dB") == CommandResult {
       stdout: """
         finals.csv: PASS
           3 readings from 50 to 400 MHz
@@ -868,18 +866,19 @@ const within_refused = CommandResult {
 }
 
 test "a bad --within gives no verdict, and compare doesn't take a good one" with scenarios {
-  with_site(() => {
+  with_zero_tables(() => {
+    write_12_db_corrections()
     write_file("finals.csv", "MHz,dBuV\n50,31\n100,29\n")
-    expect run_command("{check_at_site} finals.csv --within=-2dB") == within_refused
+    expect run_command("check finals.csv {tables} --spacing 5MHz --within=-2dB") == within_refused
     write_file("finals.csv", "MHz,dBuV\n50,25\n100,20\n")
     for option in ["--within 10", "--within -2dB", "--within 1000.001dB", "--within="] {
-      expect run_command("{check_at_site} finals.csv {option}") == within_refused
+      expect run_command("check finals.csv {tables} --spacing 5MHz {option}") == within_refused
     }
 
     for command in [
-      "{check_at_site} finals.csv --within",
-      "{check_at_site} finals.csv --within 6dB --within 10dB",
-      "compare finals.csv --limit limit.csv --antenna antenna.csv --cable cable.csv --within 6dB",
+      "check finals.csv {tables} --spacing 5MHz --within",
+      "check finals.csv {tables} --spacing 5MHz --within 6dB --within 10dB",
+      "compare finals.csv {tables} --within 6dB",
     ] {
       refused = run_command(command)
       expect refused.exit_code == 2 and refused.stdout == "" and refused.stderr.contains("--within")
@@ -888,12 +887,12 @@ test "a bad --within gives no verdict, and compare doesn't take a good one" with
 }
 
 test "--within cuts a test's peaks, and a name that's cut doesn't widen a column" with scenarios {
-  with_unit(() => {
+  with_zero_tables(() => {
     write_plan(["horizontal,horizontal.csv,antenna.csv", "vertical,v.csv,antenna.csv"])
     write_file("unit/horizontal.csv", "MHz,dBuV\n30,10\n232,32\n500,20\n750,21\n1000,22\n")
     write_file("unit/v.csv", "MHz,dBuV\n30,24\n230,28\n500,33\n750,15\n1000,12\n")
     write_file("unit/antenna.csv", "scale,log\nMHz,dB\n30,10\n1000,10\n")
-    expect run_command("{assess} --step 300MHz --peaks 100 --within 6dB") == CommandResult {
+    expect run_command("{assess_unit} --step 300MHz --peaks 100 --within 6dB") == CommandResult {
       stdout: """
         unit: PASS
           horizontal.csv (horizontal): PASS
@@ -913,13 +912,13 @@ test "--within cuts a test's peaks, and a name that's cut doesn't widen a column
 }
 
 test "--within leaves a test's notes and holes alone" with scenarios {
-  with_unit(() => {
+  with_zero_tables(() => {
     write_plan(["h,h.csv,antenna.csv", "v,v.csv,antenna.csv,pad.csv,pad.csv"])
     write_file("unit/h.csv", "MHz,dBuV\n30,21\n330,20\n630,34\n930,20\n")
     write_file("unit/v.csv", "MHz,dBuV\n30,10\n300,26\n600,20\n")
     write_file("unit/antenna.csv", "scale,log\nMHz,dB\n30,10\n1000,10\n")
     write_file("unit/pad.csv", "scale,log\nMHz,dB\n30,3\n500,3\n")
-    expect run_command("{assess} --step 300MHz --within 10dB") == CommandResult {
+    expect run_command("{assess_unit} --step 300MHz --within 10dB") == CommandResult {
       exit_code: 1,
       stdout: """
         unit: INCOMPLETE
@@ -943,11 +942,11 @@ test "--within leaves a test's notes and holes alone" with scenarios {
 }
 
 test "a test's worst point is listed even if it's beyond --within" with scenarios {
-  with_unit(() => {
+  with_zero_tables(() => {
     write_plan(["h,h.csv,zero.csv", "v,v.csv,zero.csv"])
     write_file("unit/h.csv", "MHz,dBuV\n30,20\n")
     write_file("unit/v.csv", "MHz,dBuV\n100,25\n400,30\n")
-    expect run_command("{assess} --step 1GHz --within 10dB") == CommandResult {
+    expect run_command("{assess_unit} --step 1GHz --within 10dB") == CommandResult {
       stdout: """
         unit: PASS
           h.csv (h): PASS
@@ -965,17 +964,17 @@ test "a test's worst point is listed even if it's beyond --within" with scenario
 }
 
 test "a bad --within gives no verdict on a test" with scenarios {
-  with_unit(() => {
+  with_zero_tables(() => {
     write_plan(["h,h.csv,zero.csv"])
     write_file("unit/h.csv", "MHz,dBuV\n30,0\n")
     for value in ["10", "-2dB"] {
-      expect run_command("{assess} --step 1GHz --within {value}") == within_refused
+      expect run_command("{assess_unit} --step 1GHz --within {value}") == within_refused
     }
   })
 }
 
 test "the help describes --within, for the commands that take it" with scenarios {
-  with_unit(() => {
+  with_zero_tables(() => {
     for command in ["check", "assess"] {
       expect run_command("{command} --help").stdout.contains("--within MARGIN")
     }
@@ -984,62 +983,47 @@ test "the help describes --within, for the commands that take it" with scenarios
   })
 }
 
-const zero_table = "scale,log\nMHz,dB\n30,0\n1000,0\n"
-const bench_tables = "--limit limit.csv --antenna t.csv --cable t.csv"
-const check_on_bench = "check scan.csv {bench_tables} --spacing 5MHz"
-
-// The one table adds 0 dB. The limit steps from 30 to 37 at 230 MHz.
-fn with_bench(scene: fn()) {
-  scenarios.run(
-    main,
-    autostart: false,
-    files: [("limit.csv", "{limit_heading}30,230,30,30\n230,1000,37,37\n"), ("t.csv", zero_table)],
-    scene,
-  )
-}
-
 const hash_refused = "a row can't start with #. For a comment, put a space after the #"
 
 test "a row that starts with # refuses a scan, a limit or a table" with scenarios {
   (name, text, line) = each(
     ("scan.csv", "MHz,dBuV\n30,1\n#NV,\"90\"\n", 3),
     ("limit.csv", "{limit_heading}30,230,30,30\n#REF !,1000,37,37\n", 4),
-    ("t.csv", "scale,log\nMHz,dB\n30,0\n# Checked in May.\n#40,9\n1000,0\n", 5),
+    ("antenna.csv", "scale,log\nMHz,dB\n30,0\n# Checked in May.\n#40,9\n1000,0\n", 5),
   )
 
-  with_bench(() => {
+  with_zero_tables(() => {
     write_file("scan.csv", "MHz,dBuV\n30,1\n500,90\n")
     write_file(name, text)
-    expect run_command(check_on_bench)
+    expect run_command("check scan.csv {tables} --spacing 5MHz")
       == CommandResult { exit_code: 2, stderr: "margins: {name}:{line}: {hash_refused}\n" }
   })
 }
 
 test "a group that starts with # refuses its plan, until it's in quotes" with scenarios {
-  with_bench(() => {
-    write_file("unit/t.csv", zero_table)
+  with_zero_tables(() => {
     write_file("unit/h.csv", "MHz,dBuV\n30,1\n500,1\n1000,1\n")
     write_file("unit/v.csv", "MHz,dBuV\n30,1\n500,90\n1000,1\n")
-    write_plan(["h,h.csv,t.csv", "#2,v.csv,t.csv"])
-    expect run_command("{assess} --step 500MHz") == CommandResult {
+    write_plan(["h,h.csv,zero.csv", "#2,v.csv,zero.csv"])
+    expect run_command("{assess_unit} --step 500MHz") == CommandResult {
       exit_code: 2,
       stderr: "margins: unit/plan.csv:3: {hash_refused}. For a group, put its name in quotes, as in \"#2\"\n",
     }
 
-    write_plan(["h,h.csv,t.csv", "\"#2\",v.csv,t.csv"])
-    quoted = run_command("{assess} --step 500MHz")
+    write_plan(["h,h.csv,zero.csv", "\"#2\",v.csv,zero.csv"])
+    quoted = run_command("{assess_unit} --step 500MHz")
     expect quoted.exit_code == 1 and quoted.stdout.contains("  v.csv (#2): FAIL\n")
   })
 }
 
 test "a limit in the wrong unit doesn't give the all-clear" with scenarios {
-  with_bench(() => {
+  with_zero_tables(() => {
     write_file(
       "limit.csv",
       "scale,log\nfrom_kHz,to_kHz,from_dB,to_dB\n30,230,30,30\n230,1000,37,37\n",
     )
     write_file("s.csv", "MHz,dBuV\n230,35\n")
-    expect run_command("compare s.csv {bench_tables} --summary") == CommandResult {
+    expect run_command("compare s.csv {tables} --summary") == CommandResult {
       exit_code: 1,
       stdout: """
         Past passes that no longer hold: 0 of 0
@@ -1052,59 +1036,60 @@ test "a limit in the wrong unit doesn't give the all-clear" with scenarios {
 }
 
 test "scans that have no limit are named after the lost passes, in the order given" with scenarios {
-  with_bench(() => {
-    write_file("t.csv", "scale,log\nMHz,dB\n1,0\n1500,0\n")
+  with_zero_tables(() => {
+    write_limit(["30,230,30,30", "230,1000,37,37"])
+    write_zero_tables(from: 1, to: 1500)
     write_file("low.csv", "MHz,dBuV\n10,90\n20,90\n")
     write_file("lost.csv", "MHz,dBuV\n230,35\n")
     write_file("held.csv", "MHz,dBuV\n20,90\n100,10\n")
     write_file("high.csv", "MHz,dBuV\n2000,5\n")
-    expect run_command("compare low.csv lost.csv held.csv high.csv {bench_tables}")
-      == CommandResult {
-        exit_code: 1,
-        stdout: """
-          low.csv: not compared
-            2 readings from 10 to 20 MHz
-            2 readings where no limit applies
-            0 margins changed
+    expect run_command("compare low.csv lost.csv held.csv high.csv {tables}") == CommandResult {
+      exit_code: 1,
+      stdout: """
+        low.csv: not compared
+          2 readings from 10 to 20 MHz
+          2 readings where no limit applies
+          0 margins changed
 
-          lost.csv: was PASS, now FAIL
-            1 reading from 230 to 230 MHz
-            1 reading over the limit
-            1 margin changed
-            MHz     was     now  antenna  cable  slope  boundary
-            230  +2.000  -5.000        -      -      -    -7.000
+        lost.csv: was PASS, now FAIL
+          1 reading from 230 to 230 MHz
+          1 reading over the limit
+          1 margin changed
+          MHz     was     now  antenna  cable  slope  boundary
+          230  +2.000  -5.000        -      -      -    -7.000
 
-          held.csv: was PASS, now PASS
-            2 readings from 20 to 100 MHz
-            1 reading where no limit applies
-            0 margins changed
+        held.csv: was PASS, now PASS
+          2 readings from 20 to 100 MHz
+          1 reading where no limit applies
+          0 margins changed
 
-          high.csv: not compared
-            1 reading from 2000 to 2000 MHz
-            1 reading beyond the antenna table, which covers 1 to 1500 MHz
-            1 reading beyond the cable table, which covers 1 to 1500 MHz
-            1 reading where no limit applies
-            0 margins changed
+        high.csv: not compared
+          1 reading from 2000 to 2000 MHz
+          1 reading beyond the antenna table, which covers 1 to 1500 MHz
+          1 reading beyond the cable table, which covers 1 to 1500 MHz
+          1 reading where no limit applies
+          0 margins changed
 
-          Past passes that no longer hold: 1 of 2
-            lost.csv
-              230 MHz went from +2.000 to -5.000 dB: boundary -7.000
-          Not compared, since no limit applies: 2
-            low.csv
-            high.csv
+        Past passes that no longer hold: 1 of 2
+          lost.csv
+            230 MHz went from +2.000 to -5.000 dB: boundary -7.000
+        Not compared, since no limit applies: 2
+          low.csv
+          high.csv
 
-          """,
-      }
+        """,
+    }
   })
 }
 
 test "a scan in a declared gap isn't compared, but one that has a limit and no table is"
     with scenarios {
-  with_bench(() => {
-    write_file("limit.csv", "{limit_heading}30,230,30,30\n230,240,none,none\n240,2000,37,37\n")
+  with_zero_tables(() => {
+    write_limit(["30,230,30,30", "230,240,none,none", "240,2000,37,37"])
+    write_zero_tables(from: 30, to: 1000)
     write_file("gap.csv", "MHz,dBuV\n235,90\n")
     write_file("beyond.csv", "MHz,dBuV\n1500,90\n")
-    report = run_command("compare gap.csv beyond.csv {bench_tables}")
+    report = run_command("compare gap.csv beyond.csv {tables}")
     expect report.exit_code == 1
     expect report.stdout.contains("\nbeyond.csv: was FAIL, now INCOMPLETE\n")
     expect report.stdout.ends_with("0 of 0\nNot compared, since no limit applies: 1\n  gap.csv\n")
@@ -1112,13 +1097,10 @@ test "a scan in a declared gap isn't compared, but one that has a limit and no t
 }
 
 test "where segments overlap, a slope is blamed only for what it does to the limit" with scenarios {
-  with_bench(() => {
-    write_file(
-      "limit.csv",
-      "{limit_heading}30,300,70,50\n80,200,40,40\n205,220,55,55\n250,280,60,60\n",
-    )
+  with_zero_tables(() => {
+    write_limit(["30,300,70,50", "80,200,40,40", "205,220,55,55", "250,280,60,60"])
     write_file("scan.csv", "MHz,dBuV\n60,45\n100,45\n210,45\n260,45\n")
-    expect run_command("compare scan.csv {bench_tables}") == CommandResult {
+    expect run_command("compare scan.csv {tables}") == CommandResult {
       exit_code: 1,
       stdout: """
         scan.csv: was PASS, now FAIL
@@ -1147,10 +1129,11 @@ test "an export with a degree sign in a comment, or a micro sign in its header, 
     with scenarios {
   degree = each(copy "°".bytes, copy windows_degree)
   micro = each("u", "\u{b5}", "\u{3bc}")
-  with_bench(() => {
+  with_zero_tables(() => {
+    write_limit(["30,230,30,30", "230,1000,37,37"])
     rows = "100,20\n# 500,90\n#\n#,,\n#\tambient\n600,30\n"
     write_file("scan.csv", concat(["#Exported at 23 ", degree, "C\nMHz,dB{micro}V\n{rows}"]))
-    expect run_command(check_on_bench) == CommandResult {
+    expect run_command("check scan.csv {tables} --spacing 5MHz") == CommandResult {
       stdout: """
         scan.csv: PASS
           2 readings from 100 to 600 MHz
@@ -1164,7 +1147,7 @@ test "an export with a degree sign in a comment, or a micro sign in its header, 
 }
 
 test "a header that isn't UTF-8 is refused with its line" with scenarios {
-  with_bench(() => {
+  with_zero_tables(() => {
     write_file("scan.csv", concat([
       "# 23 ",
       windows_degree,
@@ -1172,7 +1155,7 @@ test "a header that isn't UTF-8 is refused with its line" with scenarios {
       windows_micro,
       "V\n100,20\n",
     ]))
-    expect run_command(check_on_bench)
+    expect run_command("check scan.csv {tables} --spacing 5MHz")
       == CommandResult { exit_code: 2, stderr: "margins: scan.csv:2: the data isn't valid UTF-8\n" }
   })
 }
@@ -1194,9 +1177,9 @@ test "any bytes may be in a comment, and any other line that isn't UTF-8 is name
 ) with scenarios {
   // One such byte is never UTF-8 if a letter follows it and a space comes before.
   junk = concat([drawn.filter(byte => byte is not '\n' | '\r'), " ", [u8(stray)], "C"])
-  with_bench(() => {
+  with_zero_tables(() => {
     for file in TestFile.all { write_file(file.path, file.text) }
-    good = run_command("{assess} --step 1GHz")
+    good = run_command("{assess_unit} --step 1GHz")
     expect good.exit_code == 0
 
     for file in TestFile.all {
@@ -1204,10 +1187,10 @@ test "any bytes may be in a comment, and any other line that isn't UTF-8 is name
       at = Int(position) % (lines.size + 1)
       (above, below) = (lines[..at].join(""), lines[at..].join(""))
       write_file(file.path, concat([above, "# ", junk, "\n", below]))
-      expect run_command("{assess} --step 1GHz") == good
+      expect run_command("{assess_unit} --step 1GHz") == good
 
       write_file(file.path, concat([above, "1", junk, "\n", below]))
-      refused = run_command("{assess} --step 1GHz")
+      refused = run_command("{assess_unit} --step 1GHz")
       expect refused.exit_code == 2 and refused.stdout == ""
       expect refused.stderr.starts_with("margins: {file.path}:{at + 1}: ")
       write_file(file.path, file.text)
