@@ -1,6 +1,6 @@
 // Runs `assess`, on the setups in main.tests.
 import server/scenarios { CommandResult, run_command, write_file }
-import ./main { assess_unit, tables, with_zero_tables, write_limit, write_plan, zero_table }
+import ./main { assess_unit, with_zero_tables, write_limit, write_plan, zero_table }
 
 test "each sweep gets its own row's tables, and a group's rows needn't be together" with scenarios {
   with_zero_tables(() => {
@@ -233,6 +233,32 @@ test "a name in a plan can't add a line to the report" with scenarios {
     write_file("unit/t\u{1b}E", "scale,log\nMHz,dB\n1,0\n100,0\n")
     report = run_command("{assess_unit} --step 1GHz").stdout
     expect not report.contains("\u{1b}") and report.count("\u{fffd}E") == 6
+  })
+}
+
+test "a plan may have comments, padding and a quoted group" with scenarios {
+  with_zero_tables(() => {
+    write_file("unit/zero.csv", "scale,log\nMHz,dB\n30,0\n1000,0\n")
+    write_file("unit/v.csv", "MHz,dBuV\n30,10\n500,32\n1000,32\n")
+    write_file("unit/h.csv", "MHz,dBuV\n30,10\n500,32\n1000,20\n")
+    write_file(
+      "unit/plan.csv",
+      "#Site,3\ngroup,scan,tables\n\"#2\",v.csv,zero.csv\n# old,gone.csv,zero.csv\n,,,\n h , h.csv ,zero.csv,,\n",
+    )
+    expect run_command("{assess_unit} --step 500MHz --within 10dB") == CommandResult {
+      stdout: """
+        unit: PASS
+          v.csv (#2): PASS
+            3 readings from 30 to 1000 MHz
+          h.csv (h): PASS
+            3 readings from 30 to 1000 MHz
+          group #2: covered
+          group h: covered
+          peak MHz   level   limit   margin  group   scan
+               500  32.000  47.000  +15.000     #2  v.csv
+
+        """,
+    }
   })
 }
 

@@ -158,3 +158,27 @@ test "an emission that's swept in steps under the spacing is one peak" with scen
     }
   })
 }
+
+test "peaks of an unsorted scan that tie are listed from the lowest frequency up" with scenarios {
+  with_zero_tables(() => {
+    write_file("zero.csv", "scale,log\nMHz,dB\n30,0\n1000,0\n")
+    write_file(
+      "scan.csv",
+      "MHz,dBuV\n500,42\n300,20\n300,42\n100,38\n102,20\n104,37\n106,20\n108,36\n200,35\n202,35\n204,35\n150,35\n",
+    )
+    one_table = "--limit limit.csv --antenna zero.csv --cable zero.csv"
+    expect run_command("check scan.csv {one_table} --spacing 5MHz --peaks 5") == CommandResult {
+      stdout: """
+        scan.csv: PASS
+          12 readings from 100 to 500 MHz
+          peak MHz   level   limit  margin
+               100  38.000  40.000  +2.000
+               108  36.000  40.000  +4.000
+               150  35.000  40.000  +5.000
+               200  35.000  40.000  +5.000
+               300  42.000  47.000  +5.000
+
+        """,
+    }
+  })
+}

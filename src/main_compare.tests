@@ -36,6 +36,39 @@ test "a comparison lists each change, and then the passes that are lost" with sc
   })
 }
 
+test "a lost pass gets all four shares, and the table that it outruns" with scenarios {
+  with_zero_tables(() => {
+    write_limit(["10,40,52,40", "20,21,47.75,47.75", "40,100,47,47"])
+    write_file("antenna.csv", "scale,log\nMHz,dB\n10,0\n40,6\n90,6\n")
+    write_file("cable.csv", "scale,log\nMHz,dB\n10,3\n40,0\n80,0\n")
+    write_file("lost.csv", "MHz,dBuV\n20,44\n50,0\n85,0\n")
+    write_file("held.csv", "MHz,dBuV\n10,20\n60,30\n")
+    expect run_command("compare lost.csv held.csv {tables}") == CommandResult {
+      exit_code: 1,
+      stdout: """
+        lost.csv: was PASS, now FAIL
+          3 readings from 20 to 85 MHz
+          1 reading over the limit
+          1 reading beyond the cable table, which covers 10 to 80 MHz
+          2 margins changed
+          MHz      was     now  antenna   cable   slope  boundary
+           20    0.000  -2.500   -1.000  +0.500  -1.750    -0.250
+           85  +41.000    none        -  beyond       -         -
+
+        held.csv: was PASS, now PASS
+          2 readings from 10 to 60 MHz
+          0 margins changed
+
+        Past passes that no longer hold: 1 of 2
+          lost.csv
+            20 MHz went from 0.000 to -2.500 dB: antenna table -1.000, cable table +0.500, slope -1.750, boundary -0.250
+            1 reading beyond the cable table, which covers 10 to 80 MHz
+
+        """,
+    }
+  })
+}
+
 test "where segments overlap, a slope is blamed only for what it does to the limit" with scenarios {
   with_zero_tables(() => {
     write_limit(["30,300,70,50", "80,200,40,40", "205,220,55,55", "250,280,60,60"])
@@ -103,6 +136,34 @@ test "a comparison exits with 0 if every past pass holds" with scenarios {
     expect run_command("compare quiet loud {tables} --summary")
       == CommandResult { stdout: "Past passes that no longer hold: 0 of 1\n" }
     expect run_command("compare loud {tables}").stdout.starts_with("loud: was FAIL, now FAIL\n")
+  })
+}
+
+test "a past failure isn't a lost pass, whether it now passes or is incomplete" with scenarios {
+  with_zero_tables(() => {
+    write_file("antenna.csv", "scale,log\nMHz,dB\n10,30\n1000,10\n")
+    write_file("cable.csv", "scale,linear\nMHz,dB\n10,1\n900,1\n")
+    write_file("cleared.csv", "MHz,dBuV\n100,15\n")
+    write_file("beyond.csv", "MHz,dBuV\n950,90\n")
+    expect run_command("compare cleared.csv beyond.csv {tables}") == CommandResult {
+      stdout: """
+        cleared.csv: was FAIL, now PASS
+          1 reading from 100 to 100 MHz
+          1 margin changed
+          MHz     was     now  antenna  cable  slope  boundary
+          100  -4.182  +4.000   +8.182      -      -         -
+
+        beyond.csv: was FAIL, now INCOMPLETE
+          1 reading from 950 to 950 MHz
+          1 reading beyond the cable table, which covers 10 to 900 MHz
+          1 margin changed
+          MHz      was   now  antenna   cable  slope  boundary
+          950  -55.010  none        -  beyond      -         -
+
+        Past passes that no longer hold: 0 of 0
+
+        """,
+    }
   })
 }
 

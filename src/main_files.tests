@@ -1,4 +1,4 @@
-// Runs the commands on files with gaps, # lines or odd bytes, on the setups in main.tests.
+// Runs the commands on files with gaps, # lines or other oddities, on the setups in main.tests.
 import server/scenarios { CommandResult, run_command, write_file }
 import ./main {
   assess_unit, limit_heading, tables, with_sloped_tables, with_zero_tables, write_limit, write_plan,
@@ -37,6 +37,34 @@ test "a gap with no reading in it is refused too, and the row to add is in the f
     expect run_command("compare scan {tables}") == CommandResult {
       exit_code: 2,
       stderr: "margins: limit.csv:5: no row covers the gap from 300.5 to 500 MHz. If it's meant, declare it with the row 300500,500000,none,none\n",
+    }
+  })
+}
+
+test "files in mixed units, with a spreadsheet's habits, are read" with scenarios {
+  with_zero_tables(() => {
+    write_file(
+      "scan.csv",
+      "\u{feff}#RBW,9000\r\nkHz,dB\u{3bc}V,,\r\n5000,45\r\n\"300\", 49.3456 ,,\r\n,,,\r\n\r\n1.5e2,50\r\n#,,\r\n30000,40\r\n200,48",
+    )
+    write_limit(["5,30,60,60", "0.15,0.5,66,56", "0.5,5,56,56"])
+    write_file(
+      "antenna.csv",
+      "#Serial,7\nscale,log\n#Height,3\nHz,dB\n100000,10.5\n1000000,10\n100000000,11\n",
+    )
+    write_file("cable.csv", "scale,linear\nGHz,dB\n0.0001,0\n0.0301,0.6\n")
+    expect run_command("check scan.csv {tables} --spacing 9kHz") == CommandResult {
+      stdout: """
+        scan.csv: PASS
+          5 readings from 0.15 to 30 MHz
+          peak MHz   level   limit  margin
+                 5  55.447  56.000  +0.553
+               0.3  59.611  60.243  +0.632
+               0.2  58.351  63.611  +5.260
+              0.15  60.413  66.000  +5.587
+                30  51.337  60.000  +8.663
+
+        """,
     }
   })
 }
@@ -83,6 +111,31 @@ test "a group that starts with # refuses its plan, until it's in quotes" with sc
     write_plan(["h,h.csv,zero.csv", "\"#2\",v.csv,zero.csv"])
     quoted = run_command("{assess_unit} --step 500MHz")
     expect quoted.exit_code == 1 and quoted.stdout.contains("  v.csv (#2): FAIL\n")
+  })
+}
+
+test "a line with a space before its # isn't a comment" with scenarios {
+  with_zero_tables(() => {
+    write_file("zero.csv", "scale,log\nMHz,dB\n30,0\n1000,0\n")
+    write_file("good.csv", "MHz,dBuV\n100,20\n")
+    write_file("bad.csv", "MHz,dBuV\n100,20\n # 500,90\n600,20\n")
+    one_table = "--limit limit.csv --antenna zero.csv --cable zero.csv"
+    expect run_command("check good.csv bad.csv {one_table} --spacing 5MHz") == CommandResult {
+      exit_code: 2,
+      stderr: "margins: bad.csv:3: \"# 500\" isn't a frequency from 0.001 Hz to 3000 GHz\n",
+    }
+  })
+}
+
+test "a scale after a # is a comment, so its table is refused" with scenarios {
+  with_zero_tables(() => {
+    write_file("antenna.csv", "#scale,log\nMHz,dB\n30,10\n1000,20\n")
+    write_file("cable.csv", "scale,log\nMHz,dB\n30,0\n1000,0\n")
+    write_file("scan.csv", "MHz,dBuV\n100,20\n")
+    expect run_command("compare scan.csv {tables}") == CommandResult {
+      exit_code: 2,
+      stderr: "margins: antenna.csv:2: expected scale,log or scale,linear\n",
+    }
   })
 }
 

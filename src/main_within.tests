@@ -113,6 +113,32 @@ test "the worst point is listed even if it's beyond --within, but not a peak tha
   })
 }
 
+test "--within spares one of two worst points, and a scan with no margin has none" with scenarios {
+  with_zero_tables(() => {
+    write_file("zero.csv", "scale,log\nMHz,dB\n30,0\n1000,0\n")
+    write_file("quiet.csv", "MHz,dBuV\n400,32\n100,25\n50,20\n")
+    write_file("low.csv", "MHz,dBuV\n20,90\n")
+    one_table = "--limit limit.csv --antenna zero.csv --cable zero.csv"
+    expect run_command("check quiet.csv low.csv {one_table} --spacing 5MHz --within 10dB")
+      == CommandResult {
+        exit_code: 1,
+        stdout: """
+          quiet.csv: PASS
+            3 readings from 50 to 400 MHz
+            peak MHz   level   limit   margin
+                 100  25.000  40.000  +15.000
+
+          low.csv: INCOMPLETE
+            1 reading from 20 to 20 MHz
+            1 reading beyond the antenna table, which covers 30 to 1000 MHz
+            1 reading beyond the cable table, which covers 30 to 1000 MHz
+            1 reading where no limit applies
+
+          """,
+      }
+  })
+}
+
 test "--within cuts a test's peaks, and a name that's cut doesn't widen a column" with scenarios {
   with_zero_tables(() => {
     write_plan(["horizontal,horizontal.csv,antenna.csv", "vertical,v.csv,antenna.csv"])
