@@ -168,10 +168,10 @@ fn check_scans(scans: [cli.File], options: CheckOptions) -> Outcome {
     }
   }
 
-  // Peaks are picked from that scan, with the spacing and the count that were asked for.
-  claim before peaks.worst_peaks(points, spacing, count) {
+  // Peaks are picked from that scan alone, with the spacing and the count that were asked for.
+  claim before peaks.worst_peaks(sweeps, spacing, count) {
     last Setup.assess returned assessed
-      and assessed.points == points
+      and sweeps == [assessed]
       and units.read_with_unit(options.spacing) == spacing
       and count == options.peaks
   }
@@ -181,20 +181,15 @@ fn check_scans(scans: [cli.File], options: CheckOptions) -> Outcome {
   claim before reports.check_report(_, _, _, reported, listed) {
     last Setup.assess returned assessed
       and assessed == reported
-      and last peaks.worst_peaks(points, _, _) returned picked
-      and points == assessed.points
-      and peaks.is_cut_from(
-        listed,
-        picked,
-        picked.map(peak => peak.margin),
-        asked_cutoff(options.within),
-      )
+      and last peaks.worst_peaks(sweeps, _, _) returned picked
+      and sweeps == [assessed]
+      and peaks.is_cut_from(listed, picked, asked_cutoff(options.within))
   }
 
   // No cutoff hides the worst point.
   claim before reports.check_report(_, _, _, reported, listed) {
     every point in reported.points {
-      if point is some(judged) { listed.size > 0 and listed[0].margin <= judged.margin }
+      if point is some(judged) { listed.size > 0 and listed[0].point.margin <= judged.margin }
     }
   }
 
@@ -213,8 +208,8 @@ fn check_scans(scans: [cli.File], options: CheckOptions) -> Outcome {
   for scan in scans {
     readings = load_scan(scan)
     assessed = setup.assess(readings)
-    worst = peaks.worst_peaks(assessed.points, spacing, options.peaks)
-    near = peaks.near_limit(worst, cutoff, peak => peak.margin)
+    worst = peaks.worst_peaks([assessed], spacing, options.peaks)
+    near = peaks.near_limit(worst, cutoff)
     sections.push(reports.check_report(name_of(scan), setup, readings, assessed, near))
     if assessed.verdict != :passed { is_clear = false }
   }
@@ -361,7 +356,7 @@ fn assess_folder(folder: cli.File, options: AssessOptions) -> Outcome {
   }
 
   // Peaks are picked from those sweeps, with the spacing and the count that were asked for.
-  claim before peaks.worst_of_sweeps(sweeps, spacing, count) {
+  claim before peaks.worst_peaks(sweeps, spacing, count) {
     last Survey.assess returned findings
       and findings.sweeps == sweeps
       and units.read_with_unit(options.spacing) == spacing
@@ -374,13 +369,8 @@ fn assess_folder(folder: cli.File, options: AssessOptions) -> Outcome {
     last Survey.assess(survey, _) returned findings
       and survey == surveyed
       and findings == reported
-      and last peaks.worst_of_sweeps returned picked
-      and peaks.is_cut_from(
-        listed,
-        picked,
-        picked.map(peak => peak.point.margin),
-        asked_cutoff(options.within),
-      )
+      and last peaks.worst_peaks returned picked
+      and peaks.is_cut_from(listed, picked, asked_cutoff(options.within))
   }
 
   // No cutoff hides the worst point of any sweep.
@@ -417,8 +407,8 @@ fn assess_folder(folder: cli.File, options: AssessOptions) -> Outcome {
 
   survey = Survey { limit, sweeps }
   findings = survey.assess(step)
-  worst = peaks.worst_of_sweeps(findings.sweeps, spacing, options.peaks)
-  near = peaks.near_limit(worst, cutoff, peak => peak.point.margin)
+  worst = peaks.worst_peaks(findings.sweeps, spacing, options.peaks)
+  near = peaks.near_limit(worst, cutoff)
   report = reports.survey_report(name_of(folder), survey, findings, near)
   Outcome { report, is_clear: findings.verdict == :passed }
 }

@@ -1,6 +1,8 @@
 // Runs `assess`, on the setups in main.tests.
 import server/scenarios { CommandResult, run_command, write_file }
-import ./main { assess_unit, with_zero_tables, write_limit, write_plan, zero_table }
+import ./main {
+  assess_unit, limit_heading, tables, with_zero_tables, write_limit, write_plan, zero_table,
+}
 
 test "each sweep gets its own row's tables, and a group's rows needn't be together" with scenarios {
   with_zero_tables(() => {
@@ -223,6 +225,38 @@ test "a peak is found within its own sweep, so no flank is listed" with scenario
 
         """,
     }
+  })
+}
+
+type FewLevels = Int where 38 <= it <= 42
+type Few = Int where 1 <= it <= 6
+
+// Returns each row of the peak list, without its group or scan.
+fn peak_rows(report: Str) -> List<Text> {
+  rows = report.lines().filter(line => line.contains(" 40.000 "))
+  rows.map(row => row.words().list()[..4].join(" "))
+}
+
+// There's a reading at 1 MHz, 2 MHz and so on. Where no level is drawn, no limit applies.
+test "one sweep lists the peaks that it would as a scan" (
+  drawn: List<FewLevels?>,
+  spacing: Few,
+  count: Few,
+) with scenarios {
+  var scan = "MHz,dBuV\n2000,0\n", limit = "{limit_heading}1,2000,none,none\n1999,2000,40,40\n"
+  for i, level in drawn {
+    scan.add("{i + 1},{level else 40}\n")
+    if level is not none { limit.add("{i + 1},{i + 1}.5,40,40\n") }
+  }
+
+  with_zero_tables(() => {
+    write_file("limit.csv", limit)
+    write_file("unit/h.csv", scan)
+    write_plan(["h,h.csv,zero.csv"])
+    options = "--spacing {spacing}MHz --peaks {count}"
+    checked = peak_rows(run_command("check unit/h.csv {tables} {options}").stdout)
+    assessed = peak_rows(run_command("assess unit --limit limit.csv --step 1GHz {options}").stdout)
+    expect assessed == checked and not checked.is_empty()
   })
 }
 

@@ -1,7 +1,7 @@
-// Picks the worst distinct peaks of a scan, or of several sweeps together. A point is worse if its
-// margin is smaller.
+// Picks the worst distinct peaks of some sweeps, in one list. A scan by itself is just one sweep. A
+// point is worse if its margin is smaller.
 import ./assessment { Assessment, Judged }
-import ./spectrum { Cutoff, Frequency, Margin }
+import ./spectrum { Cutoff, Frequency }
 
 pub type PeakCount = Int where it >= 1
 
@@ -10,11 +10,6 @@ pub data SweepPeak { sweep: Size, point: Judged }
 
 spec fn are_apart(a: Judged, b: Judged, spacing: Frequency) -> Bool {
   a.frequency - b.frequency >= spacing or b.frequency - a.frequency >= spacing
-}
-
-// `a` is worse than `b`, or as bad and at no higher a frequency.
-spec fn outranks(a: Judged, b: Judged) -> Bool {
-  a.margin < b.margin or (a.margin == b.margin and a.frequency <= b.frequency)
 }
 
 spec fn are_in_order(points: [Judged?]) -> Bool {
@@ -76,138 +71,47 @@ spec fn is_worst_at_its_frequency(worst: Judged, points: [Judged?]) -> Bool {
   }
 }
 
-// A peak may be left out only for a worse one that's listed too close to it, or if the list is full
-// of worse ones.
-spec fn is_crowded_out(peak: Judged, listed: [Judged], spacing: Frequency, count: Int) -> Bool {
-  any other in listed {
-    outranks(other, peak) and not are_apart(other, peak, spacing)
-  } or (listed.size == count and every other in listed { outranks(other, peak) })
-}
-
-// No other point that has a margin is closer to `peak`, which is the one at `at`, than the spacing.
-spec fn stands_alone(points: [Judged?], at: Int, peak: Judged, spacing: Frequency) -> Bool {
-  every i in 0..points.size {
-    if i != at and points[i] is some(other) { are_apart(other, peak, spacing) }
-  }
-}
-
-spec fn is_ranked(peaks: [Judged]) -> Bool {
-  every j in 0..peaks.size {
-    every i in 0..j { outranks(peaks[i], peaks[j]) }
-  }
-}
-
-// Takes the points in order of frequency, and returns up to `count` peaks, worst first.
-pub fn worst_peaks(points: [Judged?], spacing: Frequency, count: PeakCount) -> List<Judged> {
-  proved require are_in_order(points)
-
-  // The worst point always appears, at the top of the list.
-  claim every point in points {
-    if point is some(judged) { result.size > 0 and result[0].margin <= judged.margin }
-  }
-
-  claim every peak in result { points.has(peak) }
-
-  // Listed peaks keep the required spacing.
-  claim every j in 0..result.size {
-    every i in 0..j { are_apart(result[i], result[j], spacing) }
-  }
-
-  claim result.size <= count
-
-  // A reading that stands alone is listed, unless the list is full of peaks that are at least as
-  // bad.
-  claim every at in 0..points.size {
-    if points[at] is some(lone) and stands_alone(points, at, lone, spacing) {
-      result.has(lone)
-        or (result.size == count and every peak in result { peak.margin <= lone.margin })
-    }
-  }
-
-  // Only peaks of the envelope are listed, worst first, and none is left out without a reason.
-  claim every peak in result { is_peak_of(envelope(points), peak, spacing) }
-  claim is_ranked(result)
-  claim every peak: Judged {
-    if is_peak_of(envelope(points), peak, spacing) {
-      result.has(peak) or is_crowded_out(peak, result, spacing, count)
-    }
-  }
-
-  worst = envelope(points)
-  ranked = find_peaks(worst, spacing).sorted_by(peak => peak.margin)
-  places = space_out(ranked, spacing, count)
-  listed = places.map(place => ranked[place])
-
-  // A peak that's earlier in the ranking outranks a later one, so only such a peak crowds it out.
-  prove is_ranked(ranked)
-
-  prove every peak: Judged {
-    if is_peak_of(worst, peak, spacing) {
-      listed.has(peak) or is_crowded_out(peak, listed, spacing, count)
-    }
-  }
-
-  prove every peak in listed { worst.has(peak) }
-
-  // A reading that stands alone is a peak by itself, and no other is close enough to crowd it out.
-  prove every at in 0..points.size {
-    if points[at] is some(lone) and stands_alone(points, at, lone, spacing) {
-      is_peak_at(worst, at, at + 1, lone, spacing)
-        and is_peak_of(worst, lone, spacing)
-        and (listed.has(lone) or is_crowded_out(lone, listed, spacing, count))
-        and every peak in listed { peak == lone or are_apart(peak, lone, spacing) }
-    }
-  }
-
-  listed
-}
-
-// As `outranks`, but at one frequency a tie goes to the earlier sweep.
-spec fn comes_first(a: SweepPeak, b: SweepPeak) -> Bool {
-  outranks(a.point, b.point) and (a.sweep <= b.sweep or not outranks(b.point, a.point))
-}
-
-// As `is_crowded_out`, with that rule for ties.
-spec fn is_crowded_out_of(
-  listed: [SweepPeak],
-  peak: SweepPeak,
-  spacing: Frequency,
-  count: Int,
-) -> Bool {
-  any other in listed {
-    comes_first(other, peak) and not are_apart(other.point, peak.point, spacing)
-  } or (listed.size == count and every other in listed { comes_first(other, peak) })
-}
-
 spec fn is_found_in(sweeps: [Assessment], peak: SweepPeak, spacing: Frequency) -> Bool {
   peak.sweep < sweeps.size and is_peak_of(envelope(sweeps[peak.sweep].points), peak.point, spacing)
 }
 
-// No other point of any sweep is closer to `peak`, which is at `at` in its own, than the spacing.
-spec fn stands_alone_in(
-  sweeps: [Assessment],
-  at: Int,
+// `a` is worse than `b`. A tie goes to the lower frequency, and then to the earlier sweep.
+spec fn outranks(a: SweepPeak, b: SweepPeak) -> Bool {
+  if a.point.margin != b.point.margin { return a.point.margin < b.point.margin }
+  if a.point.frequency != b.point.frequency { return a.point.frequency < b.point.frequency }
+  a.sweep <= b.sweep
+}
+
+// A peak may be left out only for a worse one that's listed too close to it, or if the list is full
+// of worse ones.
+spec fn is_crowded_out(
   peak: SweepPeak,
+  listed: [SweepPeak],
   spacing: Frequency,
+  count: Int,
 ) -> Bool {
+  any other in listed {
+    outranks(other, peak) and not are_apart(other.point, peak.point, spacing)
+  } or (listed.size == count and every other in listed { outranks(other, peak) })
+}
+
+// No other point of any sweep is closer to `peak`, which is at `at` in its own, than the spacing.
+spec fn stands_alone(sweeps: [Assessment], at: Int, peak: SweepPeak, spacing: Frequency) -> Bool {
   peak.sweep < sweeps.size
     and 0 <= at < sweeps[peak.sweep].points.size
     and sweeps[peak.sweep].points[at] == peak.point
-    and stands_alone(sweeps[peak.sweep].points, at, peak.point, spacing)
     and every i in 0..sweeps.size {
-      every point in sweeps[i].points {
-        if i != peak.sweep and point is some(other) { are_apart(other, peak.point, spacing) }
+      every j in 0..sweeps[i].points.size {
+        if (i != peak.sweep or j != at) and sweeps[i].points[j] is some(other) {
+          are_apart(other, peak.point, spacing)
+        }
       }
     }
 }
 
 // Returns up to `count` of all the sweeps' peaks, worst first. Each is found within its own sweep,
 // whose points are in order of frequency.
-pub fn worst_of_sweeps(
-  sweeps: [Assessment],
-  spacing: Frequency,
-  count: PeakCount,
-) -> List<SweepPeak> {
+pub fn worst_peaks(sweeps: [Assessment], spacing: Frequency, count: PeakCount) -> List<SweepPeak> {
   proved require every sweep in sweeps { are_in_order(sweep.points) }
 
   // The worst point of any sweep is at the top of the list.
@@ -232,7 +136,7 @@ pub fn worst_of_sweeps(
   // bad.
   claim every lone: SweepPeak {
     every at: Size {
-      if stands_alone_in(sweeps, at, lone, spacing) {
+      if stands_alone(sweeps, at, lone, spacing) {
         result.has(lone)
           or (result.size == count
             and every peak in result { peak.point.margin <= lone.point.margin })
@@ -243,18 +147,21 @@ pub fn worst_of_sweeps(
   // Only a sweep's own peaks are listed, worst first, and none is left out without a reason.
   claim every peak in result { is_found_in(sweeps, peak, spacing) }
   claim every j in 0..result.size {
-    every i in 0..j { comes_first(result[i], result[j]) }
+    every i in 0..j { outranks(result[i], result[j]) }
   }
 
   claim every peak: SweepPeak {
     if is_found_in(sweeps, peak, spacing) {
-      result.has(peak) or is_crowded_out_of(result, peak, spacing, count)
+      result.has(peak) or is_crowded_out(peak, result, spacing, count)
     }
   }
 
-  ranked = all_peaks(sweeps, spacing)
-    .sorted_by(peak => (peak.point.margin, peak.point.frequency, peak.sweep))
-  listed = space_out(ranked.map(peak => peak.point), spacing, count).map(place => ranked[place])
+  // The second sort is stable, so the first settles its ties. That's quicker than one sort by all
+  // three keys, since each sweep's peaks are already in order of frequency.
+  var ranked = all_peaks(sweeps, spacing)
+  ranked.sort_by(peak => (peak.point.frequency, peak.sweep))
+  ranked.sort_by_int(peak => peak.point.margin.units)
+  listed = space_out(ranked, spacing, count).map(place => ranked[place])
 
   prove every peak in listed {
     peak.sweep < sweeps.size and sweeps[peak.sweep].points.has(peak.point)
@@ -262,14 +169,14 @@ pub fn worst_of_sweeps(
 
   prove every peak: SweepPeak {
     if is_found_in(sweeps, peak, spacing) {
-      listed.has(peak) or is_crowded_out_of(listed, peak, spacing, count)
+      listed.has(peak) or is_crowded_out(peak, listed, spacing, count)
     }
   }
 
   // A reading that stands alone is a peak by itself, and no other is close enough to crowd it out.
   prove every lone: SweepPeak {
     every at: Size {
-      if stands_alone_in(sweeps, at, lone, spacing) {
+      if stands_alone(sweeps, at, lone, spacing) {
         is_peak_at(envelope(sweeps[lone.sweep].points), at, at + 1, lone.point, spacing)
           and is_found_in(sweeps, lone, spacing)
           and every peak in listed { peak == lone or are_apart(peak.point, lone.point, spacing) }
@@ -281,34 +188,26 @@ pub fn worst_of_sweeps(
 }
 
 // `listed` is the top of `picked`, in the same order. It has the first peak, and just those others
-// whose margin is no larger than the cutoff, if there is one. `margins` are those of `picked`.
-pub spec fn is_cut_from<T: Exact>(
-  listed: [T],
-  picked: [T],
-  margins: [Margin],
-  cutoff: Cutoff?,
-) -> Bool {
-  listed.size <= picked.size and listed == picked[..listed.size] and every i, margin in margins {
-    (i < listed.size) == (i == 0 or if cutoff is some(widest) { margin <= widest } else { true })
+// whose margin is no larger than the cutoff, if there is one.
+pub spec fn is_cut_from(listed: [SweepPeak], picked: [SweepPeak], cutoff: Cutoff?) -> Bool {
+  listed.size <= picked.size and listed == picked[..listed.size] and every i, peak in picked {
+    (i < listed.size)
+      == (i == 0 or if cutoff is some(widest) { peak.point.margin <= widest } else { true })
   }
 }
 
 // Takes peaks that were picked, worst first, and leaves out those whose margin is larger than
 // `cutoff`. The first always stays, since the worst point has to appear in every list.
-pub fn near_limit<T: Copy + Equal>(
-  picked: [T],
-  cutoff: Cutoff?,
-  margin_of: fn(T) -> Margin,
-) -> List<T> {
+pub fn near_limit(picked: [SweepPeak], cutoff: Cutoff?) -> [SweepPeak] {
   proved require every j in 0..picked.size {
-    every i in 0..j { margin_of(picked[i]) <= margin_of(picked[j]) }
+    every i in 0..j { picked[i].point.margin <= picked[j].point.margin }
   }
 
-  claim is_cut_from(result, picked, picked.map(margin_of), cutoff)
+  claim is_cut_from(result, picked, cutoff)
 
-  widest = cutoff else return copy picked
-  near = picked.count(peak => margin_of(peak) <= widest)
-  copy picked.first_items(max(near, 1))
+  widest = cutoff else return picked
+  near = picked.count(peak => peak.point.margin <= widest)
+  picked.first_items(max(near, 1))
 }
 
 fn all_peaks(sweeps: [Assessment], spacing: Frequency) -> List<SweepPeak> {
@@ -388,12 +287,6 @@ fn find_peaks(points: [Judged?], spacing: Frequency) -> List<Judged> {
     if is_peak_of(points, peak, spacing) { result.has(peak) }
   }
 
-  claim if are_in_order(points) {
-    every j in 0..result.size {
-      every i in 0..j { result[i].frequency <= result[j].frequency }
-    }
-  }
-
   var peaks = List<Judged>(), top: Judged? = none, previous: Judged? = none
   spec var top_start = 0
   for at, point in points {
@@ -414,15 +307,6 @@ fn find_peaks(points: [Judged?], spacing: Frequency) -> List<Judged> {
       every end in 0..at {
         if points[start] is some(peak) and is_peak_at(points, start, end, peak, spacing) {
           peaks.has(peak)
-        }
-      }
-    }
-
-    // Peaks are found in order of frequency, which the stable sort then keeps for ties.
-    invariant if are_in_order(points) {
-      every peak in peaks {
-        every i in top_start..points.size {
-          if points[i] is some(later) { peak.frequency <= later.frequency }
         }
       }
     }
@@ -448,12 +332,12 @@ fn find_peaks(points: [Judged?], spacing: Frequency) -> List<Judged> {
 }
 
 // Goes down the ranking, and lists the place of each peak that's clear of those already listed.
-fn space_out(ranked: [Judged], spacing: Frequency, count: PeakCount) -> List<Size> {
+fn space_out(ranked: [SweepPeak], spacing: Frequency, count: PeakCount) -> List<Size> {
   claim if ranked.size > 0 { result.size > 0 and result[0] == 0 }
   claim every place in result { place < ranked.size }
   claim every j in 0..result.size {
     every i in 0..j {
-      result[i] < result[j] and are_apart(ranked[result[i]], ranked[result[j]], spacing)
+      result[i] < result[j] and are_apart(ranked[result[i]].point, ranked[result[j]].point, spacing)
     }
   }
 
@@ -461,7 +345,7 @@ fn space_out(ranked: [Judged], spacing: Frequency, count: PeakCount) -> List<Siz
   claim every at in 0..ranked.size {
     result.has(at)
       or any place in result {
-        place < at and not are_apart(ranked[place], ranked[at], spacing)
+        place < at and not are_apart(ranked[place].point, ranked[at].point, spacing)
       }
       or (result.size == count and every place in result { place < at })
   }
@@ -470,13 +354,13 @@ fn space_out(ranked: [Judged], spacing: Frequency, count: PeakCount) -> List<Siz
   var listed = List<Size>(), in_slot = Map<Int, Size>()
   for at, peak in ranked {
     invariant every place in listed { place < at }
-    invariant every place in listed { in_slot.get(slot_of(ranked[place], spacing)) == place }
+    invariant every place in listed { in_slot.get(slot_of(ranked[place].point, spacing)) == place }
     invariant every _, place in in_slot { listed.has(place) }
 
     if listed.size == count { break }
-    slot = slot_of(peak, spacing)
+    slot = slot_of(peak.point, spacing)
     is_crowded = [slot - 1, slot, slot + 1].any(near => {
-      in_slot.get(near) is some(place) and are_neighbors(ranked[place], peak, spacing)
+      in_slot.get(near) is some(place) and are_neighbors(ranked[place].point, peak.point, spacing)
     })
 
     if not is_crowded {

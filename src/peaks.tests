@@ -1,4 +1,4 @@
-import ./spectrum { Decibels, Megahertz }
+import ./spectrum { Decibels, Margin, Megahertz }
 
 fn judged_at(megahertz: Int, margin: Int) -> Judged {
   Judged {
@@ -14,9 +14,13 @@ fn scan_with(margins: [Int?]) -> List<Judged?> {
   List.filled_by(margins.size, i => margins[i].map(margin => judged_at(i + 1, margin)))
 }
 
+fn peaks_of_scan(take points: List<Judged?>, spacing: Frequency, count: PeakCount) -> List<Judged> {
+  worst_peaks([Assessment { verdict: :passed, points }], spacing, count).map(peak => peak.point)
+}
+
 // The default spacing is wider than the scan's step, and too narrow to crowd out a peak.
 fn listed(margins: [Int?], spacing: Frequency = 1.5, count: PeakCount = 6) -> List<Int> {
-  worst_peaks(scan_with(margins), spacing, count).map(peak => peak.frequency.to_int(:down))
+  peaks_of_scan(scan_with(margins), spacing, count).map(peak => peak.frequency.to_int(:down))
 }
 
 test "peaks are listed worst first, and a tie goes to the lower frequency" {
@@ -83,7 +87,7 @@ test "the list matches a slow model" (drawn: List<(Few, FewMargins?)>, spacing: 
     left = left.filter(i => (frequencies[i] - frequencies[worst]).abs() >= spacing)
   }
 
-  peaks = worst_peaks(points, Megahertz(spacing), count)
+  peaks = peaks_of_scan(points, Megahertz(spacing), count)
   expect peaks.map(peak => peak.frequency.to_int(:down)) == expected
 }
 
@@ -100,12 +104,14 @@ test "only the worst reading at each frequency decides the peaks" (
   }
 
   one_sweep = scan_with(drawn.map(margins => margins.min().map(n => Int(n))))
-  expect worst_peaks(points, Megahertz(spacing), count)
-    == worst_peaks(one_sweep, Megahertz(spacing), count)
+  expect peaks_of_scan(points, Megahertz(spacing), count)
+    == peaks_of_scan(one_sweep, Megahertz(spacing), count)
 }
 
 fn kept(margins: [Margin], cutoff: Cutoff?) -> List<Margin> {
-  near_limit(margins, cutoff, margin => margin)
+  picked =
+    margins.map(margin => SweepPeak { sweep: 0, point: Judged { ..judged_at(1, 0), margin } })
+  near_limit(picked, cutoff).map(peak => peak.point.margin)
 }
 
 test "a cutoff keeps the margins that are no larger, and always the worst" {
@@ -123,7 +129,7 @@ fn merged(
   count: PeakCount = 6,
 ) -> List<(Int, Int)> {
   assessed = sweeps.map(margins => Assessment { verdict: :passed, points: scan_with(margins) })
-  worst_of_sweeps(assessed, spacing, count)
+  worst_peaks(assessed, spacing, count)
     .map(peak => (Int(peak.sweep), peak.point.frequency.to_int(:down)))
 }
 
@@ -140,14 +146,4 @@ test "a peak that its own sweep would crowd out is listed, if its rival is crowd
 
 test "a peak is found within its own sweep, even under the flank of a louder one" {
   expect merged([[0, 1, 2, 3, 4], [9, 9, 9, 8, 9]]) == [(0, 1), (1, 4)]
-}
-
-test "one sweep lists the peaks that it would as a scan" (
-  drawn: List<FewMargins?>,
-  spacing: Few,
-  count: Few,
-) {
-  margins = drawn.map(margin => margin.map(n => Int(n)))
-  expect merged([margins], Megahertz(spacing), count).map(peak => peak.1)
-    == listed(margins, Megahertz(spacing), count)
 }

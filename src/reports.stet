@@ -1,7 +1,7 @@
 // Writes the reports that the commands print.
 import printf { replace_control_chars }
 import unicode
-import ./assessment { Assessment, BasicSetup, Judged, Setup }
+import ./assessment { Assessment, BasicSetup, Setup }
 import ./changes { Change, Comparison, Shares }
 import ./corrections { Correction }
 import ./peaks { SweepPeak }
@@ -18,7 +18,7 @@ pub fn check_report(
   setup: Setup,
   readings: [Point],
   assessed: Assessment,
-  peaks: [Judged],
+  peaks: [SweepPeak],
 ) -> Text {
   var report = "{name}: {assessed.verdict.label}\n"
   for note in scan_notes(setup, readings, assessed) { report.add("  {note}\n") }
@@ -26,8 +26,9 @@ pub fn check_report(
   report + indented_table(peak_heading, peaks.map(peak_row))
 }
 
-fn peak_row(peak: Judged) -> List<Text> {
-  [in_megahertz(peak.frequency), "{peak.level}", "{peak.limit}", signed(peak.margin)]
+fn peak_row(peak: SweepPeak) -> List<Text> {
+  point = peak.point
+  [in_megahertz(point.frequency), "{point.level}", "{point.limit}", signed(point.margin)]
 }
 
 // Each sweep's readings are in order of frequency.
@@ -45,7 +46,7 @@ pub fn survey_report(name: Str, survey: Survey, findings: Findings, peaks: [Swee
 
   rows = peaks.map(peak => {
     sweep = survey.sweeps[peak.sweep]
-    peak_row(peak.point) + [sweep.group, sweep.scan]
+    peak_row(peak) + [sweep.group, sweep.scan]
   })
 
   // A name from the plan mustn't be able to add a line, or to rewrite one on a terminal.
