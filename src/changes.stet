@@ -1,5 +1,5 @@
 // Compares the older module's margins with today's, and attributes each change to its causes.
-import ./assessment { Assessment, BasicSetup, Verdict }
+import ./judging { JudgedScan, BasicSetup, Verdict }
 import ./corrections { Correction }
 import ./legacy { Legacy, OldResult }
 import ./limits { LimitLine }
@@ -17,7 +17,7 @@ pub data Change { frequency: Frequency, was: Margin, effect: Effect }
 
 // `was` is the older module's verdict. It's none if no reading has a limit, since then nothing was
 // compared.
-pub data Comparison { was: Verdict?, assessed: Assessment, changes: List<Change> }
+pub data Comparison { was: Verdict?, judged_scan: JudgedScan, changes: List<Change> }
 
 // The older module's answer differs in a way that none of the known causes accounts for.
 pub type Unexplained = margin(Frequency) | verdict
@@ -31,9 +31,9 @@ pub fn Unexplained.message(self) -> Text {
 }
 
 pub fn Comparison.is_lost_pass(self) -> Bool {
-  claim result == (@was == :passed and @assessed.verdict is :failed | :incomplete)
+  claim result == (@was == :passed and @judged_scan.verdict is :failed | :incomplete)
 
-  @was == :passed and @assessed.verdict != :passed
+  @was == :passed and @judged_scan.verdict != :passed
 }
 
 // Returns the change that leaves its reading furthest over the limit, or none if no change leaves
@@ -71,7 +71,7 @@ pub fn compare(setup: BasicSetup, readings: [Point]) -> Comparison {
       and limit == setup.limit.segments
   }
 
-  claim if succeeds { result.assessed == setup.assess(readings) }
+  claim if succeeds { result.judged_scan == setup.judge_scan(readings) }
   claim if succeeds {
     any Legacy.compare returned past {
       (result.was == :passed) == past.passed
@@ -100,7 +100,7 @@ pub fn compare(setup: BasicSetup, readings: [Point]) -> Comparison {
 
   // A lost pass is blamed on the worst margin of the whole scan.
   claim if succeeds and result.was == :passed {
-    every point in result.assessed.points {
+    every point in result.judged_scan.points {
       if point is some(judged) and judged.margin < 0 {
         result.worst_excess() is some(worst)
           and worst.effect is :moved(least, _)
@@ -132,17 +132,17 @@ pub fn compare(setup: BasicSetup, readings: [Point]) -> Comparison {
     if explain(setup, reading, past.margins[i]) is some(change) { changes.push(change) }
   }
 
-  assessed = setup.assess(readings)
+  judged_scan = setup.judge_scan(readings)
 
   // A reading that had a margin still has one, unless it's beyond a table.
   prove every i, reading in readings {
     if past.margins[i] is not none and setup.can_correct(reading.frequency) {
-      assessed.points[i] is not none
+      judged_scan.points[i] is not none
     }
   }
 
   // A margin that's negative now wasn't in a past pass, so it's among the changes.
-  prove every point in assessed.points {
+  prove every point in judged_scan.points {
     if past.passed and point is some(judged) and judged.margin < 0 {
       any change in changes { change.effect is :moved(now, _) and now == judged.margin }
     }
@@ -150,11 +150,11 @@ pub fn compare(setup: BasicSetup, readings: [Point]) -> Comparison {
 
   // A change that leaves a negative margin fails the scan.
   prove every change in changes {
-    if change.effect is :moved(now, _) and now < 0 { assessed.verdict == :failed }
+    if change.effect is :moved(now, _) and now < 0 { judged_scan.verdict == :failed }
   }
 
   verdict: Verdict = if past.passed { :passed } else { :failed }
-  Comparison { was: if is_compared { verdict } else { none }, assessed, changes }
+  Comparison { was: if is_compared { verdict } else { none }, judged_scan, changes }
 }
 
 // Of the readings before `end`, each whose margin changed is listed once and in order, and no other

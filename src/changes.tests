@@ -1,12 +1,12 @@
 // These tests call the real C module, except where they set its answer.
-import ./assessment { Setup }
+import ./judging { Setup }
 import ./helpers { band, flat, point }
 import ./spectrum { Level, Megahertz, Scale, Segment }
 
 // 20 MHz is a third of the way from 10 to 40 MHz on a linear scale, and halfway on a log one.
 fn lab(antenna: Scale = :linear, cable: Scale = :linear, limit: Scale = :linear) -> BasicSetup {
   slope = Segment { from: point(10, 52), to: point(40, 40) }
-  assessment.basic_setup(
+  judging.basic_setup(
     antenna: Correction { scale: antenna, rows: [point(10, 0), point(40, 6), point(90, 6)] },
     cable: Correction { scale: cable, rows: [point(10, 3), point(40, 0), point(80, 0)] },
     limit: LimitLine(limit, [slope, flat(40, 100, 47)]),
@@ -48,7 +48,7 @@ test "a pass beyond a table is lost, even where there was no margin" {
 test "an old failure isn't a lost pass, whatever it is now" {
   cleared = compare(lab(cable: :log), [point(20, 44.25)])
   expect cleared.was == :failed
-    and cleared.assessed.verdict == :passed
+    and cleared.judged_scan.verdict == :passed
     and not cleared.is_lost_pass()
   expect not compare(lab(), [point(20, 90)]).is_lost_pass()
 }
@@ -111,7 +111,7 @@ test "every change in a made-up scan is explained" (
 ) {
   // This declares whatever gaps the segments leave.
   everywhere = band(Megahertz.units(pitch), Megahertz.units(25 * pitch))
-  setup = assessment.basic_setup(
+  setup = judging.basic_setup(
     antenna: antenna.build(pitch),
     cable: cable.build(pitch),
     limit: LimitLine(scale, segments.map(segment => segment.build(pitch)), [everywhere]),
@@ -122,7 +122,7 @@ test "every change in a made-up scan is explained" (
 
   past = Legacy.compare(readings, setup.antenna().rows, setup.cable().rows, setup.limit.segments)
   for i, reading in readings {
-    is_changed = past.margins[i] != comparison.assessed.points[i].map(judged => judged.margin)
+    is_changed = past.margins[i] != comparison.judged_scan.points[i].map(judged => judged.margin)
     expect comparison.changes.count(change => change.frequency == reading.frequency)
       == if is_changed { 1 } else { 0 }
   }

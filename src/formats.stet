@@ -1,6 +1,6 @@
 // Reads the CSV files that hold scans, correction tables, limit lines and plans.
 import csv
-import ./assessment { max_tables }
+import ./judging { max_tables }
 import ./corrections { Correction }
 import ./limits { LimitLine }
 import ./spectrum { Band, Frequency, Level, Point, Scale, Segment }

@@ -3,7 +3,7 @@ import cli
 import io
 import printf
 import system
-import ./assessment { BasicSetup, Setup, Table }
+import ./judging { BasicSetup, Setup, Table }
 import ./changes
 import ./corrections { Correction }
 import ./formats { BadInput, FileName, PlanRow }
@@ -137,7 +137,7 @@ fn load_setup(antenna: cli.File, cable: cli.File, limit: cli.File) -> BasicSetup
     any load<LimitLine>(file, _) returned got { identical(file, limit) and got == result.limit }
   }
 
-  assessment.basic_setup(
+  judging.basic_setup(
     antenna: load(antenna, formats.read_correction),
     cable: load(cable, formats.read_correction),
     limit: load(limit, formats.read_limit),
@@ -148,12 +148,12 @@ fn check_scans(scans: [cli.File], options: CheckOptions) -> Outcome {
   // Today's verdicts owe nothing to the older module.
   claim never uses Legacy
 
-  // Every scan is assessed as it was read, against the tables that the options name.
+  // Every scan is judged as it was read, against the tables that the options name.
   claim before load_setup(antenna, cable, limit) {
     identical((antenna, cable, limit), (options.antenna, options.cable, options.limit))
   }
 
-  claim before Setup.assess(setup, readings) {
+  claim before Setup.judge_scan(setup, readings) {
     last load_setup returned tables
       and tables == setup
       and last load_scan returned scan
@@ -163,15 +163,15 @@ fn check_scans(scans: [cli.File], options: CheckOptions) -> Outcome {
   claim if succeeds {
     every scan in scans {
       any load_scan(file) returned readings {
-        identical(file, scan) and Setup.assess(readings: readings) returned _
+        identical(file, scan) and Setup.judge_scan(readings: readings) returned _
       }
     }
   }
 
   // Peaks are picked from that scan alone, with the spacing and the count that were asked for.
   claim before peaks.worst_peaks(sweeps, spacing, count) {
-    last Setup.assess returned assessed
-      and sweeps == [assessed]
+    last Setup.judge_scan returned judged_scan
+      and sweeps == [judged_scan]
       and units.read_with_unit(options.spacing) == spacing
       and count == options.peaks
   }
@@ -179,10 +179,10 @@ fn check_scans(scans: [cli.File], options: CheckOptions) -> Outcome {
   // Every scan gets a report, which is written from its own verdict and peaks. `--within` cuts the
   // peaks, and nothing else.
   claim before reports.check_report(_, _, _, reported, listed) {
-    last Setup.assess returned assessed
-      and assessed == reported
+    last Setup.judge_scan returned judged_scan
+      and judged_scan == reported
       and last peaks.worst_peaks(sweeps, _, _) returned picked
-      and sweeps == [assessed]
+      and sweeps == [judged_scan]
       and peaks.is_cut_from(listed, picked, asked_cutoff(options.within))
   }
 
@@ -193,11 +193,14 @@ fn check_scans(scans: [cli.File], options: CheckOptions) -> Outcome {
     }
   }
 
-  claim after Setup.assess returned assessed { reports.check_report(assessed: assessed) called }
+  claim after Setup.judge_scan returned judged_scan {
+    reports.check_report(judged_scan: judged_scan) called
+  }
 
   // One scan that doesn't pass is never hidden by the others.
   claim if succeeds {
-    result.is_clear == every Setup.assess returned assessed { assessed.verdict == :passed }
+    result.is_clear
+      == every Setup.judge_scan returned judged_scan { judged_scan.verdict == :passed }
   }
 
   spacing = read_frequency_option("--spacing", options.spacing)
@@ -207,11 +210,11 @@ fn check_scans(scans: [cli.File], options: CheckOptions) -> Outcome {
   var sections = List<Text>(), is_clear = true
   for scan in scans {
     readings = load_scan(scan)
-    assessed = setup.assess(readings)
-    worst = peaks.worst_peaks([assessed], spacing, options.peaks)
+    judged_scan = setup.judge_scan(readings)
+    worst = peaks.worst_peaks([judged_scan], spacing, options.peaks)
     near = peaks.near_limit(worst, cutoff)
-    sections.push(reports.check_report(name_of(scan), setup, readings, assessed, near))
-    if assessed.verdict != :passed { is_clear = false }
+    sections.push(reports.check_report(name_of(scan), setup, readings, judged_scan, near))
+    if judged_scan.verdict != :passed { is_clear = false }
   }
 
   Outcome { report: sections.join("\n"), is_clear }

@@ -1,6 +1,6 @@
 // Picks the worst distinct peaks of some sweeps, in one list. A scan by itself is just one sweep. A
 // point is worse if its margin is smaller.
-import ./assessment { Assessment, Judged }
+import ./judging { JudgedScan, Judged }
 import ./spectrum { Cutoff, Frequency }
 
 pub type PeakCount = Int where it >= 1
@@ -71,7 +71,7 @@ spec fn is_worst_at_its_frequency(worst: Judged, points: [Judged?]) -> Bool {
   }
 }
 
-spec fn is_found_in(sweeps: [Assessment], peak: SweepPeak, spacing: Frequency) -> Bool {
+spec fn is_found_in(sweeps: [JudgedScan], peak: SweepPeak, spacing: Frequency) -> Bool {
   peak.sweep < sweeps.size and is_peak_of(envelope(sweeps[peak.sweep].points), peak.point, spacing)
 }
 
@@ -96,7 +96,7 @@ spec fn is_crowded_out(
 }
 
 // No other point of any sweep is closer to `peak`, which is at `at` in its own, than the spacing.
-spec fn stands_alone(sweeps: [Assessment], at: Int, peak: SweepPeak, spacing: Frequency) -> Bool {
+spec fn stands_alone(sweeps: [JudgedScan], at: Int, peak: SweepPeak, spacing: Frequency) -> Bool {
   peak.sweep < sweeps.size
     and 0 <= at < sweeps[peak.sweep].points.size
     and sweeps[peak.sweep].points[at] == peak.point
@@ -111,7 +111,7 @@ spec fn stands_alone(sweeps: [Assessment], at: Int, peak: SweepPeak, spacing: Fr
 
 // Returns up to `count` of all the sweeps' peaks, worst first. Each is found within its own sweep,
 // whose points are in order of frequency.
-pub fn worst_peaks(sweeps: [Assessment], spacing: Frequency, count: PeakCount) -> List<SweepPeak> {
+pub fn worst_peaks(sweeps: [JudgedScan], spacing: Frequency, count: PeakCount) -> List<SweepPeak> {
   proved require every sweep in sweeps { are_in_order(sweep.points) }
 
   // The worst point of any sweep is at the top of the list.
@@ -210,7 +210,7 @@ pub fn near_limit(picked: [SweepPeak], cutoff: Cutoff?) -> [SweepPeak] {
   picked.first_items(max(near, 1))
 }
 
-fn all_peaks(sweeps: [Assessment], spacing: Frequency) -> List<SweepPeak> {
+fn all_peaks(sweeps: [JudgedScan], spacing: Frequency) -> List<SweepPeak> {
   // Callers' proofs need to know that each envelope was worked out.
   claim every sweep in sweeps { envelope(sweep.points) returns _ }
   claim every peak in result {
@@ -230,12 +230,12 @@ fn all_peaks(sweeps: [Assessment], spacing: Frequency) -> List<SweepPeak> {
   }
 
   var peaks = List<SweepPeak>()
-  for sweep, assessed in sweeps {
+  for sweep, judged_scan in sweeps {
     invariant every peak: SweepPeak {
       if peak.sweep < sweep and is_found_in(sweeps, peak, spacing) { peaks.has(peak) }
     }
 
-    found = find_peaks(envelope(assessed.points), spacing)
+    found = find_peaks(envelope(judged_scan.points), spacing)
     peaks.append(found.map(point => SweepPeak { sweep, point }))
   }
 

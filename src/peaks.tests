@@ -15,7 +15,7 @@ fn scan_with(margins: [Int?]) -> List<Judged?> {
 }
 
 fn peaks_of_scan(take points: List<Judged?>, spacing: Frequency, count: PeakCount) -> List<Judged> {
-  worst_peaks([Assessment { verdict: :passed, points }], spacing, count).map(peak => peak.point)
+  worst_peaks([JudgedScan { verdict: :passed, points }], spacing, count).map(peak => peak.point)
 }
 
 // The default spacing is wider than the scan's step, and too narrow to crowd out a peak.
@@ -128,8 +128,8 @@ fn merged(
   spacing: Frequency = 1.5,
   count: PeakCount = 6,
 ) -> List<(Int, Int)> {
-  assessed = sweeps.map(margins => Assessment { verdict: :passed, points: scan_with(margins) })
-  worst_peaks(assessed, spacing, count)
+  judged_scans = sweeps.map(margins => JudgedScan { verdict: :passed, points: scan_with(margins) })
+  worst_peaks(judged_scans, spacing, count)
     .map(peak => (Int(peak.sweep), peak.point.frequency.to_int(:down)))
 }
 

@@ -1,7 +1,7 @@
 // Writes the reports that the commands print.
 import printf { replace_control_chars }
 import unicode
-import ./assessment { Assessment, BasicSetup, Setup }
+import ./judging { JudgedScan, BasicSetup, Setup }
 import ./changes { Change, Comparison, Shares }
 import ./corrections { Correction }
 import ./peaks { SweepPeak }
@@ -17,11 +17,11 @@ pub fn check_report(
   name: Str,
   setup: Setup,
   readings: [Point],
-  assessed: Assessment,
+  judged_scan: JudgedScan,
   peaks: [SweepPeak],
 ) -> Text {
-  var report = "{name}: {assessed.verdict.label}\n"
-  for note in scan_notes(setup, readings, assessed) { report.add("  {note}\n") }
+  var report = "{name}: {judged_scan.verdict.label}\n"
+  for note in scan_notes(setup, readings, judged_scan) { report.add("  {note}\n") }
 
   report + indented_table(peak_heading, peaks.map(peak_row))
 }
@@ -35,9 +35,9 @@ fn peak_row(peak: SweepPeak) -> List<Text> {
 pub fn survey_report(name: Str, survey: Survey, findings: Findings, peaks: [SweepPeak]) -> Text {
   var lines: List<Text> = ["{name}: {findings.verdict.label}"]
   for i, sweep in survey.sweeps {
-    assessed = findings.sweeps[i]
-    lines.push("  {sweep.scan} ({sweep.group}): {assessed.verdict.label}")
-    for note in scan_notes(survey.setup_of(sweep), sweep.readings, assessed) {
+    judged_scan = findings.sweeps[i]
+    lines.push("  {sweep.scan} ({sweep.group}): {judged_scan.verdict.label}")
+    for note in scan_notes(survey.setup_of(sweep), sweep.readings, judged_scan) {
       lines.push("    {note}")
     }
   }
@@ -73,12 +73,12 @@ pub fn compare_report(
   comparison: Comparison,
 ) -> Text {
   var report = if comparison.was is some(was) {
-    "{name}: was {was.label}, now {comparison.assessed.verdict.label}\n"
+    "{name}: was {was.label}, now {comparison.judged_scan.verdict.label}\n"
   } else {
     "{name}: not compared\n"
   }
 
-  for note in scan_notes(setup, readings, comparison.assessed) { report.add("  {note}\n") }
+  for note in scan_notes(setup, readings, comparison.judged_scan) { report.add("  {note}\n") }
   report.add("  {comparison.changes.size.with_noun("margin", "margins")} changed\n")
 
   rows = comparison.changes.map(change => change_row(setup, change))
@@ -150,14 +150,14 @@ pub fn compare_summary(lost_reports: [Text], past_passes: Int, not_compared: [Te
 }
 
 // Says what was scanned, and counts the readings that are over the limit or weren't judged.
-fn scan_notes(setup: Setup, readings: [Point], assessed: Assessment) -> List<Text> {
+fn scan_notes(setup: Setup, readings: [Point], judged_scan: JudgedScan) -> List<Text> {
   var notes = List<Text>()
   if readings.first() is some(first) and readings.last() is some(last) {
     span = "from {in_megahertz(first.frequency)} to {in_megahertz(last.frequency)} MHz"
     notes.push("{count_readings(readings.size)} {span}")
   }
 
-  over = assessed.points.count(assessment.is_over)
+  over = judged_scan.points.count(judging.is_over)
   if over > 0 { notes.push("{count_readings(over)} over the limit") }
   notes.extend(coverage_notes(setup, readings))
   unlimited = readings.count(reading => setup.limit.at(reading.frequency) is none)

@@ -7,7 +7,7 @@ import ./spectrum { Segment }
 // antenna table starts after the cable table does, and ends after it too.
 fn lab() -> BasicSetup {
   slope = Segment { from: point(10, 52), to: point(40, 40) }
-  assessment.basic_setup(
+  judging.basic_setup(
     antenna: Correction { scale: :log, rows: [point(10, 0), point(40, 6), point(90, 6)] },
     cable: Correction {
       scale: :log,

@@ -1,5 +1,5 @@
 // Gives one verdict on a survey, which is a whole test of one device, made of many sweeps.
-import ./assessment { Assessment, Setup, Tables, Verdict, corrected, is_calibrated }
+import ./judging { JudgedScan, Setup, Tables, Verdict, corrected, is_calibrated }
 import ./holes { is_hole }
 import ./limits { LimitLine }
 import ./spectrum { Band, Frequency, Point }
@@ -13,7 +13,7 @@ pub data Survey { limit: LimitLine, sweeps: List<Sweep> } where sweeps.size > 0
 pub data Coverage { group: Text, holes: List<Band> }
 
 // The sweeps are in the survey's order, and the groups in order of first appearance.
-pub data Findings { verdict: Verdict, sweeps: List<Assessment>, groups: List<Coverage> }
+pub data Findings { verdict: Verdict, sweeps: List<JudgedScan>, groups: List<Coverage> }
 
 pub fn Survey.setup_of(self, sweep: Sweep) -> Setup {
   claim result.tables == sweep.tables and result.limit == @limit
@@ -62,8 +62,8 @@ pub fn Survey.assess(self, step: Frequency) -> Findings {
   // Each sweep is judged as a scan is, with its own tables.
   claim result.sweeps.size == @sweeps.size
   claim every i, sweep in @sweeps {
-    @setup_of(sweep).assess(sweep.readings) returns _
-      and result.sweeps[i] == @setup_of(sweep).assess(sweep.readings)
+    @setup_of(sweep).judge_scan(sweep.readings) returns _
+      and result.sweeps[i] == @setup_of(sweep).judge_scan(sweep.readings)
   }
 
   // Every group is listed, with just the holes that its own readings leave.
@@ -111,7 +111,7 @@ pub fn Survey.assess(self, step: Frequency) -> Findings {
     }
   }
 
-  sweeps = @sweeps.map(sweep => @setup_of(sweep).assess(sweep.readings))
+  sweeps = @sweeps.map(sweep => @setup_of(sweep).judge_scan(sweep.readings))
   bands = @limit.bands()
   var groups = List<Coverage>()
   by_group = @measured_by_group(sweeps)
@@ -135,12 +135,12 @@ pub fn Survey.assess(self, step: Frequency) -> Findings {
   Findings { verdict, sweeps, groups }
 }
 
-// Gathers the frequencies at which each group has a margin. There's an assessment for each sweep.
-fn Survey.measured_by_group(self, assessed: [Assessment]) -> Map<Text, List<Frequency>> {
-  proved require assessed.size == @sweeps.size,
+// Gathers the frequencies at which each group has a margin. There's a judged scan for each sweep.
+fn Survey.measured_by_group(self, judged_scans: [JudgedScan]) -> Map<Text, List<Frequency>> {
+  proved require judged_scans.size == @sweeps.size,
     every i, sweep in @sweeps {
       every frequency: Frequency {
-        assessed[i].points.any(point => point is some(judged) and judged.frequency == frequency)
+        judged_scans[i].points.any(point => point is some(judged) and judged.frequency == frequency)
           == gives_margin(sweep, @limit, frequency)
       }
     }
@@ -165,7 +165,7 @@ fn Survey.measured_by_group(self, assessed: [Assessment]) -> Map<Text, List<Freq
       }
     }
 
-    frequencies = assessed[i].points.filter_map(point => point?.frequency)
+    frequencies = judged_scans[i].points.filter_map(point => point?.frequency)
     prove every frequency: Frequency {
       frequencies.has(frequency) == gives_margin(sweep, @limit, frequency)
     }

@@ -1,4 +1,4 @@
-import ./assessment { Table }
+import ./judging { Table }
 import ./corrections { Correction }
 import ./helpers { band, flat, point }
 import ./spectrum { Level }

@@ -15,23 +15,23 @@ test "a margin is the limit less the corrected reading" {
 }
 
 test "a level on the limit passes, and one just over it fails" {
-  expect lab().assess([point(100, 0), point(230, 19)]).verdict == :passed
-  expect lab().assess([point(100, 0), point(230, 19.001)]).verdict == :failed
+  expect lab().judge_scan([point(100, 0), point(230, 19)]).verdict == :passed
+  expect lab().judge_scan([point(100, 0), point(230, 19.001)]).verdict == :failed
 }
 
 test "a quiet scan beyond either table is incomplete, whether or not a limit applies there" {
   beyond = each(point(29.999, -50), point(900.001, -50), point(2500, -50))
-  expect lab().assess([point(100, 0), beyond]).verdict == :incomplete
+  expect lab().judge_scan([point(100, 0), beyond]).verdict == :incomplete
 }
 
 test "a scan that's over the limit fails even if it's also beyond a table" {
-  expect lab().assess([point(100, 20), point(950, 0)]).verdict == :failed
+  expect lab().judge_scan([point(100, 20), point(950, 0)]).verdict == :failed
 }
 
 test "a point with no limit isn't judged, and a scan needs one that is" {
-  expect lab().assess([point(35, 90), point(100, 0)]).verdict == :passed
-  expect lab().assess([point(35, 0)]).verdict == :incomplete
-  expect lab().assess([]).verdict == :incomplete
+  expect lab().judge_scan([point(35, 90), point(100, 0)]).verdict == :passed
+  expect lab().judge_scan([point(35, 0)]).verdict == :incomplete
+  expect lab().judge_scan([]).verdict == :incomplete
 }
 
 fn with_tables(corrections: [Correction], limit: spectrum.Level = 40) -> Setup {
@@ -51,9 +51,9 @@ test "each table is interpolated on its own scale, and rounded before it's added
 test "a reading beyond any one of eight tables has no margin" {
   var corrections = List.filled(8, Correction { scale: :log, rows: [point(1, 1), point(900, 1)] })
   corrections[each(0..8)] = Correction { scale: :log, rows: [point(1, 1), point(100, 1)] }
-  assessed = with_tables(corrections).assess([point(100, 0), point(100.001, 90)])
-  expect assessed.verdict == :incomplete
-  expect assessed.points.map(judged => judged?.margin) == [32, none]
+  judged_scan = with_tables(corrections).judge_scan([point(100, 0), point(100.001, 90)])
+  expect judged_scan.verdict == :incomplete
+  expect judged_scan.points.map(judged => judged?.margin) == [32, none]
 }
 
 test "eight tables at the end of their range still give a margin" {

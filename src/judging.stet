@@ -39,7 +39,7 @@ pub table Verdict | label: Str {
 }
 
 // There's a point for each reading, which is none if the reading can't be judged.
-pub data Assessment { verdict: Verdict, points: List<Judged?> }
+pub data JudgedScan { verdict: Verdict, points: List<Judged?> }
 
 pub spec fn is_calibrated(tables: [Table], frequency: Frequency) -> Bool {
   every entry in tables {
@@ -82,7 +82,7 @@ pub fn Setup.judge(self, reading: Point) -> Judged? {
 
 pub fn is_over(point: Judged?) -> Bool { point is some(judged) and judged.margin < 0 }
 
-pub fn Setup.assess(self, readings: [Point]) -> Assessment {
+pub fn Setup.judge_scan(self, readings: [Point]) -> JudgedScan {
   claim result.points.size == readings.size
   claim every i in 0..readings.size { result.points[i] == @judge(readings[i]) }
 
@@ -123,13 +123,13 @@ pub fn Setup.assess(self, readings: [Point]) -> Assessment {
     :incomplete
   }
 
-  Assessment { verdict, points }
+  JudgedScan { verdict, points }
 }
 
 // The order of the tables changes no margin and no verdict.
 pub proof fn table_order_is_ignored(a: Setup, b: Setup, readings: [Point]) {
   require is_permutation(a.tables, b.tables), a.limit == b.limit
-  claim if a.assess(readings) returns first and b.assess(readings) returns second {
+  claim if a.judge_scan(readings) returns first and b.judge_scan(readings) returns second {
     first == second
   }
 
@@ -138,7 +138,7 @@ pub proof fn table_order_is_ignored(a: Setup, b: Setup, readings: [Point]) {
       and corrected(a.tables, reading) == corrected(b.tables, reading)
   }
 
-  if a.assess(readings) returns first and b.assess(readings) returns second {
+  if a.judge_scan(readings) returns first and b.judge_scan(readings) returns second {
     prove first.points == second.points
   }
 }
