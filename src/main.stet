@@ -360,18 +360,18 @@ fn assess_folder(folder: cli.File, options: AssessOptions) -> Outcome {
 
   // Peaks are picked from those sweeps, with the spacing and the count that were asked for.
   claim before peaks.worst_peaks(sweeps, spacing, count) {
-    last Survey.assess returned findings
-      and findings.sweeps == sweeps
+    last Survey.assess returned assessment
+      and assessment.sweeps == sweeps
       and units.read_with_unit(options.spacing) == spacing
       and count == options.peaks
   }
 
-  // The report is written from those findings and peaks, and the exit code follows their verdict.
+  // The report is written from those assessment and peaks, and the exit code follows their verdict.
   // `--within` cuts the peaks, and nothing else.
   claim before reports.survey_report(_, surveyed, reported, listed) {
-    last Survey.assess(survey, _) returned findings
+    last Survey.assess(survey, _) returned assessment
       and survey == surveyed
-      and findings == reported
+      and assessment == reported
       and last peaks.worst_peaks returned picked
       and peaks.is_cut_from(listed, picked, asked_cutoff(options.within))
   }
@@ -386,8 +386,8 @@ fn assess_folder(folder: cli.File, options: AssessOptions) -> Outcome {
   }
 
   claim if succeeds {
-    any reports.survey_report(_, _, findings, _) returned report {
-      result.report == report and result.is_clear == (findings.verdict == :passed)
+    any reports.survey_report(_, _, assessment, _) returned report {
+      result.report == report and result.is_clear == (assessment.verdict == :passed)
     }
   }
 
@@ -409,11 +409,11 @@ fn assess_folder(folder: cli.File, options: AssessOptions) -> Outcome {
   }
 
   survey = Survey { limit, sweeps }
-  findings = survey.assess(step)
-  worst = peaks.worst_peaks(findings.sweeps, spacing, options.peaks)
+  assessment = survey.assess(step)
+  worst = peaks.worst_peaks(assessment.sweeps, spacing, options.peaks)
   near = peaks.near_limit(worst, cutoff)
-  report = reports.survey_report(name_of(folder), survey, findings, near)
-  Outcome { report, is_clear: findings.verdict == :passed }
+  report = reports.survey_report(name_of(folder), survey, assessment, near)
+  Outcome { report, is_clear: assessment.verdict == :passed }
 }
 
 // The whole report is printed, and nothing else, and the exit code agrees with it.

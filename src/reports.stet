@@ -6,7 +6,7 @@ import ./changes { Change, Comparison, Shares }
 import ./corrections { Correction }
 import ./peaks { SweepPeak }
 import ./spectrum { Decibels, Point }
-import ./surveys { Coverage, Findings, Survey }
+import ./surveys { Coverage, Assessment, Survey }
 import ./units { in_megahertz, signed }
 
 const peak_heading: List<Text> = ["peak MHz", "level", "limit", "margin"]
@@ -32,17 +32,22 @@ fn peak_row(peak: SweepPeak) -> List<Text> {
 }
 
 // Each sweep's readings are in order of frequency.
-pub fn survey_report(name: Str, survey: Survey, findings: Findings, peaks: [SweepPeak]) -> Text {
-  var lines: List<Text> = ["{name}: {findings.verdict.label}"]
+pub fn survey_report(
+  name: Str,
+  survey: Survey,
+  assessment: Assessment,
+  peaks: [SweepPeak],
+) -> Text {
+  var lines: List<Text> = ["{name}: {assessment.verdict.label}"]
   for i, sweep in survey.sweeps {
-    judged_scan = findings.sweeps[i]
+    judged_scan = assessment.sweeps[i]
     lines.push("  {sweep.scan} ({sweep.group}): {judged_scan.verdict.label}")
     for note in scan_notes(survey.setup_of(sweep), sweep.readings, judged_scan) {
       lines.push("    {note}")
     }
   }
 
-  for coverage in findings.groups { lines.append(group_lines(coverage)) }
+  for coverage in assessment.groups { lines.append(group_lines(coverage)) }
 
   rows = peaks.map(peak => {
     sweep = survey.sweeps[peak.sweep]

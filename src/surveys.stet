@@ -13,7 +13,7 @@ pub data Survey { limit: LimitLine, sweeps: List<Sweep> } where sweeps.size > 0
 pub data Coverage { group: Text, holes: List<Band> }
 
 // The sweeps are in the survey's order, and the groups in order of first appearance.
-pub data Findings { verdict: Verdict, sweeps: List<JudgedScan>, groups: List<Coverage> }
+pub data Assessment { verdict: Verdict, sweeps: List<JudgedScan>, groups: List<Coverage> }
 
 pub fn Survey.setup_of(self, sweep: Sweep) -> Setup {
   claim result.tables == sweep.tables and result.limit == @limit
@@ -58,7 +58,7 @@ spec fn Survey.is_coverage(self, coverage: Coverage, bands: [Band], step: Freque
     }
 }
 
-pub fn Survey.assess(self, step: Frequency) -> Findings {
+pub fn Survey.assess(self, step: Frequency) -> Assessment {
   // Each sweep is judged as a scan is, with its own tables.
   claim result.sweeps.size == @sweeps.size
   claim every i, sweep in @sweeps {
@@ -132,7 +132,7 @@ pub fn Survey.assess(self, step: Frequency) -> Findings {
     :incomplete
   }
 
-  Findings { verdict, sweeps, groups }
+  Assessment { verdict, sweeps, groups }
 }
 
 // Gathers the frequencies at which each group has a margin. There's a judged scan for each sweep.

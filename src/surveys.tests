@@ -20,36 +20,37 @@ fn sweep_of(
 }
 
 // The limit is 40 dB from 30 to 90 MHz, and the step is 20 MHz.
-fn assessed(take sweeps: List<Sweep>) -> Findings {
+fn assessed(take sweeps: List<Sweep>) -> Assessment {
   Survey { limit: LimitLine(:log, [flat(30, 90, 40)]), sweeps }.assess(20)
 }
 
 test "a group's sweeps cover the limit together, even if they interleave" {
-  findings = assessed([sweep_of("h", [70]), sweep_of("v", [50, 70]), sweep_of("h", [30, 50, 90])])
-  expect findings.verdict == :passed
-  expect findings.groups == [Coverage { group: "h", holes: [] }, Coverage { group: "v", holes: [] }]
+  assessment = assessed([sweep_of("h", [70]), sweep_of("v", [50, 70]), sweep_of("h", [30, 50, 90])])
+  expect assessment.verdict == :passed
+  expect assessment.groups
+    == [Coverage { group: "h", holes: [] }, Coverage { group: "v", holes: [] }]
 }
 
 test "one group can't fill another's hole" {
-  findings = assessed([sweep_of("v", [30, 50]), sweep_of("V", [50, 70])])
-  expect findings.verdict == :incomplete
-  expect findings.groups.map(coverage => coverage.holes) == [[band(50, 90)], []]
+  assessment = assessed([sweep_of("v", [30, 50]), sweep_of("V", [50, 70])])
+  expect assessment.verdict == :incomplete
+  expect assessment.groups.map(coverage => coverage.holes) == [[band(50, 90)], []]
 }
 
 test "a reading beyond its own sweep's table fills no hole" {
-  findings = assessed([sweep_of("h", [50, 70], top: 60), sweep_of("h", [30])])
-  expect findings.groups == [Coverage { group: "h", holes: [band(50, 90)] }]
+  assessment = assessed([sweep_of("h", [50, 70], top: 60), sweep_of("h", [30])])
+  expect assessment.groups == [Coverage { group: "h", holes: [band(50, 90)] }]
 }
 
 test "a group with no margin at all is still listed" {
-  findings = assessed([sweep_of("h", [50, 70]), sweep_of("v", [20])])
-  expect findings.groups[1] == Coverage { group: "v", holes: [band(30, 90)] }
+  assessment = assessed([sweep_of("h", [50, 70]), sweep_of("v", [20])])
+  expect assessment.groups[1] == Coverage { group: "v", holes: [band(30, 90)] }
 }
 
 test "an incomplete sweep stops a pass, even if the others cover the limit" {
   incomplete = each(sweep_of("h", [50, 70], top: 60), sweep_of("h", [95]))
-  findings = assessed([sweep_of("h", [50, 70]), incomplete])
-  expect findings.verdict == :incomplete and findings.groups[0].holes.is_empty()
+  assessment = assessed([sweep_of("h", [50, 70]), incomplete])
+  expect assessment.verdict == :incomplete and assessment.groups[0].holes.is_empty()
 }
 
 test "one sweep that fails is enough, with or without holes or an incomplete sweep" {
