@@ -1,6 +1,6 @@
 // Compares the older module's margins with today's, and attributes each change to its causes.
-import ./judging { JudgedScan, BasicSetup, Verdict }
 import ./corrections { Correction }
+import ./judging { BasicSetup, JudgedScan, Verdict }
 import ./legacy { Legacy, OldResult }
 import ./limits { LimitLine }
 import ./spectrum { Decibels, Frequency, Margin, Point }

@@ -1,6 +1,6 @@
 // These tests call the real C module, except where they set its answer.
-import ./judging { Setup }
 import ./helpers { band, flat, point }
+import ./judging { Setup }
 import ./spectrum { Level, Megahertz, Scale, Segment }
 
 // 20 MHz is a third of the way from 10 to 40 MHz on a linear scale, and halfway on a log one.

@@ -1,14 +1,14 @@
 // Reads the CSV files that hold scans, correction tables, limit lines and plans.
 import csv
-import ./judging { max_tables }
 import ./corrections { Correction }
+import ./judging { max_tables }
 import ./limits { LimitLine }
 import ./spectrum { Band, Frequency, Level, Point, Scale, Segment }
 import ./units { Unit }
 
 pub data BadInput { line: Int, problem: Text }
 
-pub spec fn is_in_order(readings: [Point]) -> Bool {
+pub spec fn are_in_frequency_order(readings: [Point]) -> Bool {
   every j in 0..readings.size {
     every i in 0..j { readings[i].frequency <= readings[j].frequency }
   }
@@ -16,7 +16,7 @@ pub spec fn is_in_order(readings: [Point]) -> Bool {
 
 // Returns the readings in order of frequency.
 pub fn read_scan(contents: [u8]) -> List<Point> {
-  claim if succeeds { result.size > 0 and is_in_order(result) }
+  claim if succeeds { result.size > 0 and are_in_frequency_order(result) }
 
   var sheet = Sheet.new(contents), readings = List<Point>()
   unit = sheet.read_header("UNIT,dBuV")

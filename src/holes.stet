@@ -27,7 +27,7 @@ pub spec fn is_covered(band: Band, measured: [Frequency], step: Frequency) -> Bo
   }
 }
 
-pub spec fn are_in_order(holes: [Band]) -> Bool {
+pub spec fn rise_without_overlap(holes: [Band]) -> Bool {
   every j in 0..holes.size {
     every i in 0..j { holes[i].to <= holes[j].from }
   }
@@ -39,7 +39,7 @@ pub fn find_holes(bands: [Band], measured: [Frequency], step: Frequency) -> List
     result.has(hole) == any band in bands { is_hole(hole, band, measured, step) }
   }
 
-  claim if limits.are_separate(bands) { are_in_order(result) }
+  claim if limits.are_separate(bands) { rise_without_overlap(result) }
 
   // With no hole, nothing in a band is further than the step from what was measured.
   claim if result.is_empty() {
@@ -73,7 +73,7 @@ fn holes_in(band: Band, sorted: [Frequency], step: Frequency) -> List<Band> {
     if is_hole(hole, band, sorted, step) { result.has(hole) }
   }
 
-  claim are_in_order(result)
+  claim rise_without_overlap(result)
   claim if result.is_empty() { is_covered(band, sorted, step) }
 
   start = sorted.partition_point(frequency => frequency < band.from)

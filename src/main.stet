@@ -3,10 +3,10 @@ import cli
 import io
 import printf
 import system
-import ./judging { BasicSetup, Setup, Table }
 import ./changes
 import ./corrections { Correction }
 import ./formats { BadInput, FileName, PlanRow }
+import ./judging { BasicSetup, Setup, Table }
 import ./legacy { Legacy }
 import ./limits { LimitLine }
 import ./peaks { PeakCount }
@@ -62,7 +62,7 @@ AssessOptions is cli.Cli {
   within as "--within MARGIN"
 }
 
-// What a command prints, and whether all that it looked at is in order.
+// What a command prints, and whether it gives the all-clear.
 type Outcome { report: Text, is_clear: Bool }
 
 // A failure never exits with a code that stands for a verdict.
@@ -116,7 +116,7 @@ fn load_path<T: Owned>(path: Path, name: Str, parse: fn([u8]) -> T fails BadInpu
 }
 
 fn load_scan(file: cli.File) -> List<Point> {
-  claim if succeeds { formats.is_in_order(result) }
+  claim if succeeds { formats.are_in_frequency_order(result) }
 
   load(file, formats.read_scan)
 }
@@ -309,7 +309,7 @@ spec fn is_named_as(sweep: Sweep, row: PlanRow) -> Bool {
 fn load_sweep(folder: cli.File, row: PlanRow) -> Sweep {
   // A sweep has its own row's group and scan, and each of that row's tables in turn.
   claim if succeeds {
-    is_named_as(result, row) and formats.is_in_order(result.readings)
+    is_named_as(result, row) and formats.are_in_frequency_order(result.readings)
   }
 
   claim if succeeds {

@@ -1,6 +1,6 @@
 // Picks the worst distinct peaks of some sweeps, in one list. A scan by itself is just one sweep. A
 // point is worse if its margin is smaller.
-import ./judging { JudgedScan, Judged }
+import ./judging { Judged, JudgedScan }
 import ./spectrum { Cutoff, Frequency }
 
 pub type PeakCount = Int where it >= 1
@@ -12,7 +12,7 @@ spec fn are_apart(a: Judged, b: Judged, spacing: Frequency) -> Bool {
   a.frequency - b.frequency >= spacing or b.frequency - a.frequency >= spacing
 }
 
-spec fn are_in_order(points: [Judged?]) -> Bool {
+spec fn are_in_frequency_order(points: [Judged?]) -> Bool {
   every j in 0..points.size {
     every i in 0..j {
       if points[i] is some(a) and points[j] is some(b) { a.frequency <= b.frequency }
@@ -112,7 +112,7 @@ spec fn stands_alone(sweeps: [JudgedScan], at: Int, peak: SweepPeak, spacing: Fr
 // Returns up to `count` of all the sweeps' peaks, worst first. Each is found within its own sweep,
 // whose points are in order of frequency.
 pub fn worst_peaks(sweeps: [JudgedScan], spacing: Frequency, count: PeakCount) -> List<SweepPeak> {
-  proved require every sweep in sweeps { are_in_order(sweep.points) }
+  proved require every sweep in sweeps { are_in_frequency_order(sweep.points) }
 
   // The worst point of any sweep is at the top of the list.
   claim every sweep in sweeps {

@@ -1,12 +1,12 @@
 // Writes the reports that the commands print.
 import printf { replace_control_chars }
 import unicode
-import ./judging { JudgedScan, BasicSetup, Setup }
 import ./changes { Change, Comparison, Shares }
 import ./corrections { Correction }
+import ./judging { BasicSetup, JudgedScan, Setup }
 import ./peaks { SweepPeak }
 import ./spectrum { Decibels, Point }
-import ./surveys { Coverage, Assessment, Survey }
+import ./surveys { Assessment, GroupHoles, Survey }
 import ./units { in_megahertz, signed }
 
 const peak_heading: List<Text> = ["peak MHz", "level", "limit", "margin"]
@@ -47,7 +47,7 @@ pub fn survey_report(
     }
   }
 
-  for coverage in assessment.groups { lines.append(group_lines(coverage)) }
+  for group_holes in assessment.groups { lines.append(group_lines(group_holes)) }
 
   rows = peaks.map(peak => {
     sweep = survey.sweeps[peak.sweep]
@@ -59,10 +59,10 @@ pub fn survey_report(
     + indented_table(peak_heading + ["group", "scan"], rows)
 }
 
-fn group_lines(coverage: Coverage) -> List<Text> {
-  holes = coverage.holes
+fn group_lines(group_holes: GroupHoles) -> List<Text> {
+  holes = group_holes.holes
   summary = if holes.is_empty() { "covered" } else { holes.size.with_noun("hole", "holes") }
-  var lines: List<Text> = ["  group {coverage.group}: {summary}"]
+  var lines: List<Text> = ["  group {group_holes.group}: {summary}"]
   for hole in holes.first_items(max_listed_holes) {
     lines.push("    from {in_megahertz(hole.from)} to {in_megahertz(hole.to)} MHz")
   }
@@ -100,15 +100,15 @@ fn change_row(setup: BasicSetup, change: Change) -> List<Text> {
       }
     }
     :withdrawn => {
-      antenna = coverage_cell(setup.antenna(), change)
-      row.append(["none", antenna, coverage_cell(setup.cable(), change), "-", "-"])
+      antenna = beyond_table_cell(setup.antenna(), change)
+      row.append(["none", antenna, beyond_table_cell(setup.cable(), change), "-", "-"])
     }
   }
 
   row
 }
 
-fn coverage_cell(correction: Correction, change: Change) -> Text {
+fn beyond_table_cell(correction: Correction, change: Change) -> Text {
   if correction.covers(change.frequency) { "-" } else { "beyond" }
 }
 
@@ -138,7 +138,7 @@ pub fn lost_pass_report(
     report.add("    {in_megahertz(change.frequency)} MHz {movement}: {causes.join(", ")}\n")
   }
 
-  for note in coverage_notes(setup, readings) { report.add("    {note}\n") }
+  for note in beyond_table_notes(setup, readings) { report.add("    {note}\n") }
   report
 }
 
@@ -164,7 +164,7 @@ fn scan_notes(setup: Setup, readings: [Point], judged_scan: JudgedScan) -> List<
 
   over = judged_scan.points.count(judging.is_over)
   if over > 0 { notes.push("{count_readings(over)} over the limit") }
-  notes.extend(coverage_notes(setup, readings))
+  notes.extend(beyond_table_notes(setup, readings))
   unlimited = readings.count(reading => setup.limit.at(reading.frequency) is none)
   if unlimited > 0 {
     notes.push("{count_readings(unlimited)} where no limit applies")
@@ -173,11 +173,11 @@ fn scan_notes(setup: Setup, readings: [Point], judged_scan: JudgedScan) -> List<
   notes
 }
 
-fn coverage_notes(setup: Setup, readings: [Point]) -> List<Text> {
-  setup.tables.filter_map(entry => coverage_note(entry.name, entry.correction, readings))
+fn beyond_table_notes(setup: Setup, readings: [Point]) -> List<Text> {
+  setup.tables.filter_map(entry => beyond_table_note(entry.name, entry.correction, readings))
 }
 
-fn coverage_note(name: Str, correction: Correction, readings: [Point]) -> Text? {
+fn beyond_table_note(name: Str, correction: Correction, readings: [Point]) -> Text? {
   beyond = readings.count(reading => not correction.covers(reading.frequency))
   if beyond == 0 { return none }
   span = "{in_megahertz(correction.lowest())} to {in_megahertz(correction.highest())} MHz"

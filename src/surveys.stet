@@ -1,6 +1,6 @@
 // Gives one verdict on a survey, which is a whole test of one device, made of many sweeps.
-import ./judging { JudgedScan, Setup, Tables, Verdict, corrected, is_calibrated }
 import ./holes { is_hole }
+import ./judging { JudgedScan, Setup, Tables, Verdict, corrected, is_calibrated }
 import ./limits { LimitLine }
 import ./spectrum { Band, Frequency, Point }
 
@@ -10,10 +10,10 @@ pub data Sweep { group: Text, scan: Text, tables: Tables, readings: List<Point> 
 pub data Survey { limit: LimitLine, sweeps: List<Sweep> } where sweeps.size > 0
 
 // The holes are listed from the lowest up.
-pub data Coverage { group: Text, holes: List<Band> }
+pub data GroupHoles { group: Text, holes: List<Band> }
 
 // The sweeps are in the survey's order, and the groups in order of first appearance.
-pub data Assessment { verdict: Verdict, sweeps: List<JudgedScan>, groups: List<Coverage> }
+pub data Assessment { verdict: Verdict, sweeps: List<JudgedScan>, groups: List<GroupHoles> }
 
 pub fn Survey.setup_of(self, sweep: Sweep) -> Setup {
   claim result.tables == sweep.tables and result.limit == @limit
@@ -47,13 +47,18 @@ spec fn Survey.measured_by(self, group: Text) -> [Frequency] {
 
 // It lists just the holes that its group's own readings leave. If there are none, the group has a
 // margin within a step of every frequency in a band.
-spec fn Survey.is_coverage(self, coverage: Coverage, bands: [Band], step: Frequency) -> Bool {
-  measured = @measured_by(coverage.group)
-  holes.are_in_order(coverage.holes)
+spec fn Survey.lists_own_holes(
+  self,
+  group_holes: GroupHoles,
+  bands: [Band],
+  step: Frequency,
+) -> Bool {
+  measured = @measured_by(group_holes.group)
+  holes.rise_without_overlap(group_holes.holes)
     and every hole: Band {
-      coverage.holes.has(hole) == any band in bands { is_hole(hole, band, measured, step) }
+      group_holes.holes.has(hole) == any band in bands { is_hole(hole, band, measured, step) }
     }
-    and if coverage.holes.is_empty() {
+    and if group_holes.holes.is_empty() {
       every band in bands { holes.is_covered(band, measured, step) }
     }
 }
@@ -68,19 +73,19 @@ pub fn Survey.assess(self, step: Frequency) -> Assessment {
 
   // Every group is listed, with just the holes that its own readings leave.
   claim every sweep in @sweeps {
-    any coverage in result.groups { coverage.group == sweep.group }
+    any group_holes in result.groups { group_holes.group == sweep.group }
   }
 
-  claim every coverage in result.groups {
-    any sweep in @sweeps { coverage.group == sweep.group }
+  claim every group_holes in result.groups {
+    any sweep in @sweeps { group_holes.group == sweep.group }
   }
 
-  claim every coverage in result.groups { @is_coverage(coverage, @limit.bands(), step) }
+  claim every group_holes in result.groups { @lists_own_holes(group_holes, @limit.bands(), step) }
 
   claim (result.verdict == :failed) == any sweep in result.sweeps { sweep.verdict == :failed }
   claim (result.verdict == :passed)
     == (every sweep in result.sweeps { sweep.verdict == :passed }
-      and every coverage in result.groups { coverage.holes.is_empty() })
+      and every group_holes in result.groups { group_holes.holes.is_empty() })
 
   // In a test that passes, no reading is beyond one of its own sweep's tables, or over any segment.
   claim if result.verdict == :passed {
@@ -113,17 +118,17 @@ pub fn Survey.assess(self, step: Frequency) -> Assessment {
 
   sweeps = @sweeps.map(sweep => @setup_of(sweep).judge_scan(sweep.readings))
   bands = @limit.bands()
-  var groups = List<Coverage>()
+  var groups = List<GroupHoles>()
   by_group = @measured_by_group(sweeps)
   for group, measured in by_group {
-    coverage = Coverage { group, holes: holes.find_holes(bands, measured, step) }
+    group_holes = GroupHoles { group, holes: holes.find_holes(bands, measured, step) }
     proof holes.same_holes(measured, @measured_by(group), step)
-    prove @is_coverage(coverage, bands, step)
-    groups.push(coverage)
+    prove @lists_own_holes(group_holes, bands, step)
+    groups.push(group_holes)
   }
 
   is_complete = sweeps.all(sweep => sweep.verdict == :passed)
-    and groups.all(coverage => coverage.holes.is_empty())
+    and groups.all(group_holes => group_holes.holes.is_empty())
   verdict: Verdict = if sweeps.any(sweep => sweep.verdict == :failed) {
     :failed
   } else if is_complete {
@@ -219,7 +224,7 @@ pub proof fn sweep_order_is_ignored(a: Survey, b: Survey, step: Frequency) {
   }
 }
 
-spec fn have_same_holes(first: [Coverage], second: [Coverage]) -> Bool {
+spec fn have_same_holes(first: [GroupHoles], second: [GroupHoles]) -> Bool {
   every a in first {
     every b in second {
       if a.group == b.group {

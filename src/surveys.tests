@@ -1,6 +1,6 @@
-import ./judging { Table }
 import ./corrections { Correction }
 import ./helpers { band, flat, point }
+import ./judging { Table }
 import ./spectrum { Level }
 
 // Its one table adds nothing, and ends at `top`.
@@ -28,23 +28,23 @@ test "a group's sweeps cover the limit together, even if they interleave" {
   assessment = assessed([sweep_of("h", [70]), sweep_of("v", [50, 70]), sweep_of("h", [30, 50, 90])])
   expect assessment.verdict == :passed
   expect assessment.groups
-    == [Coverage { group: "h", holes: [] }, Coverage { group: "v", holes: [] }]
+    == [GroupHoles { group: "h", holes: [] }, GroupHoles { group: "v", holes: [] }]
 }
 
 test "one group can't fill another's hole" {
   assessment = assessed([sweep_of("v", [30, 50]), sweep_of("V", [50, 70])])
   expect assessment.verdict == :incomplete
-  expect assessment.groups.map(coverage => coverage.holes) == [[band(50, 90)], []]
+  expect assessment.groups.map(group_holes => group_holes.holes) == [[band(50, 90)], []]
 }
 
 test "a reading beyond its own sweep's table fills no hole" {
   assessment = assessed([sweep_of("h", [50, 70], top: 60), sweep_of("h", [30])])
-  expect assessment.groups == [Coverage { group: "h", holes: [band(50, 90)] }]
+  expect assessment.groups == [GroupHoles { group: "h", holes: [band(50, 90)] }]
 }
 
 test "a group with no margin at all is still listed" {
   assessment = assessed([sweep_of("h", [50, 70]), sweep_of("v", [20])])
-  expect assessment.groups[1] == Coverage { group: "v", holes: [band(30, 90)] }
+  expect assessment.groups[1] == GroupHoles { group: "v", holes: [band(30, 90)] }
 }
 
 test "an incomplete sweep stops a pass, even if the others cover the limit" {
