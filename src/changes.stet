@@ -53,14 +53,6 @@ pub fn Comparison.worst_excess(self) -> Change? {
   if worst.effect is :moved(least, _) and least < 0 { worst } else { none }
 }
 
-spec fn is_limited(limit: LimitLine, frequency: Frequency) -> Bool {
-  any segment in limit.segments { segment.from.frequency <= frequency <= segment.to.frequency }
-}
-
-pub spec fn has_limit(limit: LimitLine, readings: [Point]) -> Bool {
-  any reading in readings { is_limited(limit, reading.frequency) }
-}
-
 pub fn compare(setup: BasicSetup, readings: [Point]) -> Comparison {
   // The older module is asked once, about this very scan and these tables.
   claim Legacy.compare.calls.size == 1
@@ -82,7 +74,10 @@ pub fn compare(setup: BasicSetup, readings: [Point]) -> Comparison {
 
   // A scan is compared just if a limit applies to one of its readings, and it had failed only if
   // the older module put one over the limit.
-  claim if succeeds { (result.was is not none) == has_limit(setup.limit, readings) }
+  claim if succeeds {
+    (result.was is not none) == setup.limit.applies_to_any(readings)
+  }
+
   claim if succeeds and result.was is some(verdict) and verdict != :passed {
     verdict == :failed
       and any Legacy.compare returned past {
@@ -126,7 +121,7 @@ pub fn compare(setup: BasicSetup, readings: [Point]) -> Comparison {
 
     // The older module gave a margin to just the readings that have a limit.
     invariant every j in 0..i {
-      (past.margins[j] is not none) == is_limited(setup.limit, readings[j].frequency)
+      (past.margins[j] is not none) == setup.limit.applies_at(readings[j].frequency)
     }
 
     if explain(setup, reading, past.margins[i]) is some(change) { changes.push(change) }
@@ -280,7 +275,7 @@ fn explain(setup: BasicSetup, reading: Point, old_margin: Margin?) -> Change? {
 
   claim if succeeds and result is some(change) { is_account_of(change, setup, reading, old_margin) }
   claim if succeeds {
-    (old_margin is not none) == is_limited(setup.limit, reading.frequency)
+    (old_margin is not none) == setup.limit.applies_at(reading.frequency)
   }
 
   claim if is_old_margin(old_margin, setup, reading) { succeeds }

@@ -1,5 +1,5 @@
 // The level that a device's noise mustn't exceed, at each frequency.
-import ./spectrum { Band, Frequency, Level, Scale, Segment }
+import ./spectrum { Band, Frequency, Level, Point, Scale, Segment }
 
 // The segments and the declared gaps can be in any order, and may overlap. A declared gap sets no
 // limit and lifts none.
@@ -121,6 +121,14 @@ pub fn LimitLine.bands(self) -> List<Band> {
   }
 
   bands
+}
+
+pub spec fn LimitLine.applies_at(self, frequency: Frequency) -> Bool {
+  any segment in @segments { segment.from.frequency <= frequency <= segment.to.frequency }
+}
+
+pub spec fn LimitLine.applies_to_any(self, readings: [Point]) -> Bool {
+  any reading in readings { @applies_at(reading.frequency) }
 }
 
 // Returns none where no limit applies.

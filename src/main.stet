@@ -271,7 +271,7 @@ fn compare_scans(scans: [cli.File], options: CompareOptions) -> Outcome {
 
   // There's no all-clear unless every scan has a reading that a limit applies to.
   claim if succeeds and result.is_clear {
-    every changes.compare(setup, readings) returned _ { changes.has_limit(setup.limit, readings) }
+    every changes.compare(setup, readings) returned _ { setup.limit.applies_to_any(readings) }
   }
 
   setup = load_setup(options.antenna, options.cable, options.limit)

@@ -25,9 +25,7 @@ pub fn Survey.setup_of(self, sweep: Sweep) -> Setup {
 spec fn gives_margin(sweep: Sweep, limit: LimitLine, frequency: Frequency) -> Bool {
   any reading in sweep.readings { reading.frequency == frequency }
     and is_calibrated(sweep.tables, frequency)
-    and any segment in limit.segments {
-      segment.from.frequency <= frequency <= segment.to.frequency
-    }
+    and limit.applies_at(frequency)
 }
 
 spec fn Survey.has_margin_at(self, group: Text, frequency: Frequency) -> Bool {
