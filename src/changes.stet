@@ -1,6 +1,6 @@
 // Compares the older module's margins with today's, and attributes each change to its causes.
 import ./corrections { Correction }
-import ./judging { BasicSetup, JudgedScan, Verdict }
+import ./judging { BasicSetup, JudgedScan }
 import ./legacy { Legacy, OldResult }
 import ./limits { LimitLine }
 import ./spectrum { Decibels, Frequency, Margin, Point }
@@ -13,11 +13,15 @@ pub type Effect =
   | moved(now: Margin, shares: Shares)
   | withdrawn  // The reading is beyond a correction table, so it no longer has a margin.
 
-pub data Change { frequency: Frequency, was: Margin, effect: Effect }
+pub data Change { frequency: Frequency, old_margin: Margin, effect: Effect }
 
-// `was` is the older module's verdict. It's none if no reading has a limit, since then nothing was
-// compared.
-pub data Comparison { was: Verdict?, judged_scan: JudgedScan, changes: List<Change> }
+// What the older module made of a scan.
+pub type OldVerdict =
+  | passed
+  | failed
+  | not_compared  // No reading has a limit.
+
+pub data Comparison { old_verdict: OldVerdict, judged_scan: JudgedScan, changes: List<Change> }
 
 // The older module's answer differs in a way that none of the known causes accounts for.
 pub type Unexplained = margin(Frequency) | verdict
@@ -31,9 +35,9 @@ pub fn Unexplained.message(self) -> Text {
 }
 
 pub fn Comparison.is_lost_pass(self) -> Bool {
-  claim result == (@was == :passed and @judged_scan.verdict is :failed | :incomplete)
+  claim result == (@old_verdict == :passed and @judged_scan.verdict is :failed | :incomplete)
 
-  @was == :passed and @judged_scan.verdict != :passed
+  @old_verdict == :passed and @judged_scan.verdict != :passed
 }
 
 // Returns the change that leaves its reading furthest over the limit, or none if no change leaves
@@ -66,7 +70,7 @@ pub fn compare(setup: BasicSetup, readings: [Point]) -> Comparison {
   claim if succeeds { result.judged_scan == setup.judge_scan(readings) }
   claim if succeeds {
     any Legacy.compare returned past {
-      (result.was == :passed) == past.passed
+      (result.old_verdict == :passed) == past.passed
         and past.margins.size == readings.size
         and lists_changes_before(readings.size, result.changes, setup, readings, past.margins)
     }
@@ -75,26 +79,25 @@ pub fn compare(setup: BasicSetup, readings: [Point]) -> Comparison {
   // A scan is compared just if a limit applies to one of its readings, and it had failed only if
   // the older module put one over the limit.
   claim if succeeds {
-    (result.was is not none) == setup.limit.applies_to_any(readings)
+    (result.old_verdict != :not_compared) == setup.limit.applies_to_any(readings)
   }
 
-  claim if succeeds and result.was is some(verdict) and verdict != :passed {
-    verdict == :failed
-      and any Legacy.compare returned past {
-        any margin in past.margins { margin is some(was) and was < 0 }
-      }
+  claim if succeeds and result.old_verdict == :failed {
+    any Legacy.compare returned past {
+      any margin in past.margins { margin is some(was) and was < 0 }
+    }
   }
 
   // A past pass is lost just if a reading is now over the limit or beyond a table, so there's
   // always a reason to give.
-  claim if succeeds and result.was == :passed {
+  claim if succeeds and result.old_verdict == :passed {
     result.is_lost_pass()
       == (result.worst_excess() is not none
         or any reading in readings { not setup.can_correct(reading.frequency) })
   }
 
   // A lost pass is blamed on the worst margin of the whole scan.
-  claim if succeeds and result.was == :passed {
+  claim if succeeds and result.old_verdict == :passed {
     every point in result.judged_scan.points {
       if point is some(judged) and judged.margin < 0 {
         result.worst_excess() is some(worst)
@@ -148,8 +151,15 @@ pub fn compare(setup: BasicSetup, readings: [Point]) -> Comparison {
     if change.effect is :moved(now, _) and now < 0 { judged_scan.verdict == :failed }
   }
 
-  verdict: Verdict = if past.passed { :passed } else { :failed }
-  Comparison { was: if is_compared { verdict } else { none }, judged_scan, changes }
+  old_verdict: OldVerdict = if not is_compared {
+    :not_compared
+  } else if past.passed {
+    :passed
+  } else {
+    :failed
+  }
+
+  Comparison { old_verdict, judged_scan, changes }
 }
 
 // Of the readings before `end`, each whose margin changed is listed once and in order, and no other
@@ -203,15 +213,18 @@ spec fn is_account_of(
   reading: Point,
   old_margin: Margin?,
 ) -> Bool {
-  change.frequency == reading.frequency and old_margin == change.was and match change.effect {
-    :moved(now, shares) => setup.judge(reading) is some(judged)
-      and now == judged.margin
-      and now == change.was + shares.antenna + shares.cable + shares.slope + shares.boundary
-      and are_measured(shares, setup, reading.frequency)
-      and blame_no_bystander(shares, setup, reading.frequency)
-      and is_due_to_scale(shares.slope, setup.limit, reading.frequency)
-    :withdrawn => not setup.can_correct(reading.frequency)
-  }
+  change.frequency == reading.frequency
+    and old_margin == change.old_margin
+    and match change.effect {
+      :moved(now, shares) => setup.judge(reading) is some(judged)
+        and now == judged.margin
+        and now
+          == change.old_margin + shares.antenna + shares.cable + shares.slope + shares.boundary
+        and are_measured(shares, setup, reading.frequency)
+        and blame_no_bystander(shares, setup, reading.frequency)
+        and is_due_to_scale(shares.slope, setup.limit, reading.frequency)
+      :withdrawn => not setup.can_correct(reading.frequency)
+    }
 }
 
 // A table's share is what its own scale takes off a margin. A boundary's is the drop from the
@@ -286,7 +299,8 @@ fn explain(setup: BasicSetup, reading: Point, old_margin: Margin?) -> Change? {
   }
 
   was = try old_margin
-  judged = setup.judge(reading) else return Change { frequency, was, effect: :withdrawn }
+  judged = setup.judge(reading)
+    else return Change { frequency, old_margin: was, effect: :withdrawn }
 
   // The shares are worked out with no help from the older module, so this is a real check on both.
   shares = shares_at(setup, frequency)
@@ -295,7 +309,7 @@ fn explain(setup: BasicSetup, reading: Point, old_margin: Margin?) -> Change? {
   }
 
   if was == judged.margin { return none }
-  Change { frequency, was, effect: :moved(judged.margin, shares) }
+  Change { frequency, old_margin: was, effect: :moved(judged.margin, shares) }
 }
 
 // Replaces the older module's rules one at a time, and measures what each replacement does.

@@ -32,14 +32,19 @@ test "each cause gets its own share" {
 test "a pass on a step is lost to the boundary" {
   comparison = compare(lab(limit: each(Scale.all)), [point(40, 36)])
   expect comparison.is_lost_pass()
-  expect comparison.changes
-    == [Change { frequency: 40, was: 5, effect: :moved(-2, Shares { ..no_shares, boundary: -7 }) }]
+  expect comparison.changes == [
+    Change {
+      frequency: 40,
+      old_margin: 5,
+      effect: :moved(-2, Shares { ..no_shares, boundary: -7 }),
+    },
+  ]
 }
 
 test "a pass beyond a table is lost, even where there was no margin" {
   limited = compare(lab(), [point(50, 0), point(85, 0)])
   expect limited.is_lost_pass()
-  expect limited.changes == [Change { frequency: 85, was: 41, effect: :withdrawn }]
+  expect limited.changes == [Change { frequency: 85, old_margin: 41, effect: :withdrawn }]
 
   unlimited = compare(lab(), [point(5, 0), point(50, 0)])
   expect unlimited.is_lost_pass() and unlimited.changes.is_empty()
@@ -47,7 +52,7 @@ test "a pass beyond a table is lost, even where there was no margin" {
 
 test "an old failure isn't a lost pass, whatever it is now" {
   cleared = compare(lab(cable: :log), [point(20, 44.25)])
-  expect cleared.was == :failed
+  expect cleared.old_verdict == :failed
     and cleared.judged_scan.verdict == :passed
     and not cleared.is_lost_pass()
   expect not compare(lab(), [point(20, 90)]).is_lost_pass()

@@ -265,7 +265,7 @@ fn compare_scans(scans: [cli.File], options: CompareOptions) -> Outcome {
   // One scan that lost its pass, or wasn't compared, is never hidden by the others.
   claim if succeeds {
     result.is_clear == every changes.compare returned comparison {
-      comparison.was is not none and not comparison.is_lost_pass()
+      comparison.old_verdict != :not_compared and not comparison.is_lost_pass()
     }
   }
 
@@ -288,8 +288,12 @@ fn compare_scans(scans: [cli.File], options: CompareOptions) -> Outcome {
       sections.push(reports.compare_report(name, setup, readings, comparison))
     }
 
-    if comparison.was is none { not_compared.push(name) }
-    if comparison.was == :passed { past_passes += 1 }
+    match comparison.old_verdict {
+      :passed => past_passes += 1
+      :failed => {}
+      :not_compared => not_compared.push(name)
+    }
+
     if comparison.is_lost_pass() {
       lost.push(reports.lost_pass_report(name, setup, readings, comparison))
     }

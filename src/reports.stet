@@ -77,10 +77,11 @@ pub fn compare_report(
   readings: [Point],
   comparison: Comparison,
 ) -> Text {
-  var report = if comparison.was is some(was) {
-    "{name}: was {was.label}, now {comparison.judged_scan.verdict.label}\n"
-  } else {
-    "{name}: not compared\n"
+  label = comparison.judged_scan.verdict.label
+  var report = match comparison.old_verdict {
+    :passed => "{name}: was PASS, now {label}\n"
+    :failed => "{name}: was FAIL, now {label}\n"
+    :not_compared => "{name}: not compared\n"
   }
 
   for note in scan_notes(setup, readings, comparison.judged_scan) { report.add("  {note}\n") }
@@ -91,7 +92,7 @@ pub fn compare_report(
 }
 
 fn change_row(setup: BasicSetup, change: Change) -> List<Text> {
-  var row: List<Text> = [in_megahertz(change.frequency), signed(change.was)]
+  var row: List<Text> = [in_megahertz(change.frequency), signed(change.old_margin)]
   match change.effect {
     :moved(now, shares) => {
       row.push(signed(now))
@@ -134,7 +135,7 @@ pub fn lost_pass_report(
     causes = named(shares)
       .filter(((_, share)) => share != 0)
       .map(((cause, share)) => "{cause} {signed(share)}")
-    movement = "went from {signed(change.was)} to {signed(now)} dB"
+    movement = "went from {signed(change.old_margin)} to {signed(now)} dB"
     report.add("    {in_megahertz(change.frequency)} MHz {movement}: {causes.join(", ")}\n")
   }
 
