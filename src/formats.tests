@@ -1,6 +1,8 @@
 import ./helpers { band, flat, point }
 import ./spectrum { Decibels, Megahertz }
 
+const limit_heading = "scale,log\nfrom_MHz,to_MHz,from_dB,to_dB\n"
+
 test "a scan is sorted, and keeps both readings at a repeated frequency" {
   expect read_scan("kHz,dBuV\n500,3\n150,1.5\n500,-2\n")
     == [point(0.15, 1.5), point(0.5, 3), point(0.5, -2)]
@@ -43,64 +45,12 @@ test "a bad reading is refused with its line, and never skipped" {
   expect read_scan("# note\nMHz,dBuV\n30,1\n{row}\n50,1") fails BadInput { line: 4, .. }
 }
 
-test "a spreadsheet's error in place of a frequency isn't taken for a comment" {
-  cell = each("#N/A", "#REF!", "#VALUE!", "#DIV/0!", "#NUM!", "#NAME?", "#NULL!")
-  expect read_scan("MHz,dBuV\n30,1\n{cell},90\n") fails BadInput { line: 3, .. }
-  expect read_correction("scale,log\nMHz,dB\n30,1\n{cell},9\n50,1") fails BadInput { line: 4, .. }
-  expect read_limit(
-    "scale,log\nfrom_MHz,to_MHz,from_dB,to_dB\n1,2,3,3\n{cell},4,0,0"
-  ) fails BadInput { line: 4, .. }
-  expect read_scan("# {cell},90\n#Note\nMHz,dBuV\n30,1\n# 40,90\n") == [point(30, 1)]
-}
-
-// Errors are spelled differently by each spreadsheet, version and language.
-const first_letters: List<Text> = ["N", "n", "Ü", "Д", "¡", "#"]
-const later_letters: List<Text> = ["A", "e", "Ó", "/", "_", "0", ".", "!", "?", "#"]
-
-fn made_up_error(first: u8, later: [u8]) -> Text {
-  rest = later.map(n => later_letters[Int(n) % later_letters.size])
-  "#{first_letters[Int(first) % first_letters.size]}{rest.join("")}"
-}
-
-test "a row of data is never skipped, whatever error stands for its first cell" (
-  first: u8,
-  later: List<u8>,
-  is_padded: Bool,
-  second: Level?,
-) {
-  error = made_up_error(first, later)
-
-  // The second cell is a number, or the error has spread to it.
-  row = "{error}{if is_padded { " , " } else { "," }}{second.map(n => "{n}") else error}"
-  expect read_scan("MHz,dBuV\n30,1\n{row}\n50,1") fails BadInput { line: 3, .. }
-  expect read_correction("scale,log\nMHz,dB\n{row}\n30,1\n50,1") fails BadInput { line: 3, .. }
-  expect read_limit("scale,log\nfrom_MHz,to_MHz,from_dB,to_dB\n1,2,3,3\n{row},0,0") fails BadInput {
-    line: 4,
-    ..,
-  }
-}
-
-test "an error that empties the rest of its row is refused too" {
-  row = each("#N/A", "#SPILL!", "#¿NOMBRE?") + each("", ",", ",,,")
-  expect read_scan("MHz,dBuV\n30,1\n{row}\n") fails BadInput { line: 3, .. }
-}
-
-test "comments among the rows are still skipped" {
-  comment = each("#", "#,,", "# ", "# RBW,120", "# 40,90", "#\tNote", "# A 3\" loop")
-  expect read_scan("MHz,dBuV\n30,1\n{comment}\n50,1") == [point(30, 1), point(50, 1)]
-}
-
-test "any other line that starts with # is refused" {
-  line = each("#Note", "#Note, see above", "#Why not?", "#40,90", "#4e1,90", "####,", "#, ,")
-  expect read_scan("MHz,dBuV\n30,1\n{line}\n50,1") fails BadInput { line: 3, .. }
-}
-
 // A good file of each kind, with two rows, and what follows the first cell of another row.
-table Kind   | text: Str                           | rest_of_row: Str {
-  scan       | "MHz,dBuV\n1,0\n2,0\n"              | ",90"
-  correction | "scale,log\nMHz,dB\n1,0\n2,0\n"     | ",9"
-  limit      | "scale,log\nfrom_MHz,to_MHz,from_dB,to_dB\n1,2,0,0\n2,1000,0,0\n" | ",1000,37,37"
-  plan       | "group,scan,tables\nh,a,t\nh,b,t\n" | ",v.csv,t.csv"
+table Kind   | text: Str                              | rest_of_row: Str {
+  scan       | "MHz,dBuV\n1,0\n2,0\n"                 | ",90"
+  correction | "scale,log\nMHz,dB\n1,0\n2,0\n"        | ",9"
+  limit      | "{limit_heading}1,2,0,0\n2,1000,0,0\n" | ",1000,37,37"
+  plan       | "group,scan,tables\nh,a,t\nh,b,t\n"    | ",v.csv,t.csv"
 }
 
 fn Kind.count_rows(self, text: Str) -> Int {
@@ -110,6 +60,75 @@ fn Kind.count_rows(self, text: Str) -> Int {
     :limit => read_limit(text).segments.size
     :plan => read_plan(text).size
   }
+}
+
+test "an instrument's settings above the header are comments" {
+  expect read_scan("#RBW,120000\n#Points,1\nMHz,dBuV\n30,1") == [point(30, 1)]
+  expect read_correction("#Serial,7\nscale,log\n#Height,3\nMHz,dB\n30,1\n50,1").rows.size == 2
+}
+
+test "comments among the rows are skipped" {
+  comment = each("#", "#,,", "# ", "# RBW,120", "# 40,90", "#\tNote", "# A 3\" loop")
+  expect read_scan("MHz,dBuV\n30,1\n{comment}\n50,1") == [point(30, 1), point(50, 1)]
+}
+
+// Tries `line` in a good file of each kind, at each place below the header.
+fn expect_refused_for_its_hash(line: Str) {
+  for kind in Kind.all {
+    lines = kind.text.lines()
+    for at in lines.size - 2..=lines.size {
+      text = "{lines[..at].join("\n")}\n{line}\n{lines[at..].join("\n")}"
+      _ = kind.count_rows(text) catch e {
+        expect e.line == at + 1 and e.problem.starts_with("a row can't start with #.")
+        continue
+      }
+
+      panic("{line} was accepted in a {kind.name}")
+    }
+  }
+}
+
+test "any other line that starts with # is refused below a header, and skipped above it" {
+  start = each(
+    "#N/A",
+    "#REF!",
+    "#VALUE!",
+    "#DIV/0!",
+    "#NUM!",
+    "#NAME?",
+    "#NULL!",
+    "#SPILL!",
+    "#¿NOMBRE?",
+    "#Note",
+    "#Note, see above",
+    "#Why not?",
+    "#40",
+    "#4e1",
+    "####",
+    "#, ",
+  )
+
+  for rest in ["", ",", ",,,", ",90", ",9", ",4,0,0", ",a,t"] {
+    expect_refused_for_its_hash(start + rest)
+  }
+
+  comment = "# {start},90\n"
+  expect read_scan("{comment}{start}\nMHz,dBuV\n30,1\n{comment}") == [point(30, 1)]
+}
+
+const letters: List<Text> = [
+  "N", "n", "Ü", "Д", "¡", "#", "A", "e", "Ó", "/", "_", "0", ".", "!", "?",
+]
+
+test "below a header, a # that's joined to any word is refused" (
+  first: u8,
+  later: List<u8>,
+  is_padded: Bool,
+  level: Level?,
+) {
+  cell = "#" + ([first] + later).map(n => letters[Int(n) % letters.size]).join("")
+  line = "{cell}{if is_padded { " , " } else { "," }}{level.map(n => "{n}") else cell}"
+  for rest in ["", ",0,0"] { expect_refused_for_its_hash(line + rest) }
 }
 
 table Piece      | text: Str {
@@ -156,21 +175,11 @@ test "no line that starts with any three pieces vanishes" {
   }
 }
 
-test "an instrument's settings above the header are comments" {
-  expect read_scan("#RBW,120000\n#Points,1\nMHz,dBuV\n30,1") == [point(30, 1)]
-  expect read_correction("#Serial,7\nscale,log\n#Height,3\nMHz,dB\n30,1\n50,1").rows.size == 2
-}
-
 test "a table's frequencies have to rise" {
   end = each("30", "29")
   expect read_correction("scale,log\nMHz,dB\n30,1\n{end},2") fails BadInput { line: 4, .. }
-  expect read_limit("scale,log\nfrom_MHz,to_MHz,from_dB,to_dB\n30,{end},1,1") fails BadInput {
-    line: 3,
-    ..,
-  }
+  expect read_limit("{limit_heading}30,{end},1,1") fails BadInput { line: 3, .. }
 }
-
-const limit_heading = "scale,log\nfrom_MHz,to_MHz,from_dB,to_dB\n"
 
 test "none for both levels declares a gap" {
   limit = read_limit("{limit_heading}30,230,40,40\n230,231, none ,\"none\",,\n")
@@ -201,7 +210,7 @@ test "a limit line that's all gaps is refused" {
 test "a file with too few rows is refused" {
   expect read_scan("MHz,dBuV\n") fails BadInput { line: 1, .. }
   expect read_correction("scale,log\nMHz,dB\n30,1\n") fails BadInput { line: 3, .. }
-  expect read_limit("scale,log\nfrom_MHz,to_MHz,from_dB,to_dB\n") fails BadInput { line: 2, .. }
+  expect read_limit(limit_heading) fails BadInput { line: 2, .. }
 }
 
 fn damaged(text: Str, position: u16, replacement: Str) -> Text {
@@ -214,7 +223,7 @@ test "damaged files are read or refused, with no panic" (position: u16, replacem
   _ = read_scan(scan) catch e { expect e.line >= 1 }
   correction = damaged("scale,log\nMHz,dB\n30,1\n40,2\n", position, replacement)
   _ = read_correction(correction) catch e { expect e.line >= 1 }
-  limit = damaged("scale,log\nfrom_MHz,to_MHz,from_dB,to_dB\n1,2,3,4\n", position, replacement)
+  limit = damaged("{limit_heading}1,2,3,4\n", position, replacement)
   _ = read_limit(limit) catch e { expect e.line >= 1 }
   plan = damaged("group,scan,tables\nh,a,cal/t,u\nv,b,t\n", position, replacement)
   _ = read_plan(plan) catch e { expect e.line >= 1 }
@@ -338,7 +347,7 @@ test "long tables are read to their ends" {
   expect read_correction("scale,log\nMHz,dB\n{rows}").rows.size == 5000
 
   segments = List.filled_by(5000, i => "{i + 1},{i + 2},0,0\n").join("")
-  expect read_limit("scale,log\nfrom_MHz,to_MHz,from_dB,to_dB\n{segments}").segments.size == 5000
+  expect read_limit("{limit_heading}{segments}").segments.size == 5000
 }
 
 test "a plan keeps its rows and their tables in order, with comments and padding" {
@@ -392,8 +401,4 @@ test "a plan's file names stay inside its folder" {
 
 test "dots are allowed in a part of a file name, and anything in a group" {
   expect problem_with_row("../v,.a/b..c/...,..t") == "it was accepted"
-}
-
-test "a spreadsheet's error in place of a group isn't taken for a comment" {
-  expect problem_with_row("{each("#N/A", "#REF!")},a,t").starts_with("a row can't start with #.")
 }

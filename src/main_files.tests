@@ -86,9 +86,8 @@ test "a row that starts with # refuses a scan, a limit or a table" with scenario
   })
 }
 
-test "a loud reading whose frequency is a spreadsheet's error doesn't leave a pass" with scenarios {
+test "a loud reading whose row starts with # doesn't leave a pass" with scenarios {
   with_sloped_tables(() => {
-    // These are from a newer Excel, Google Sheets, a German Excel and a column that's too narrow.
     for cell in ["#SPILL!", "#ERROR!", "#NV", "###", "#N/A "] {
       write_file("export", "MHz,dBuV\n10,9\n{cell},90\n")
       refused = run_command("check export {tables} --spacing 1MHz")
