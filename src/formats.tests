@@ -27,6 +27,11 @@ test "a byte order mark is skipped, even if a second export has doubled it" {
   expect read_scan("{marks}{each("", "#Note\n")}MHz,dBuV\n30,1") == [point(30, 1)]
 }
 
+test "any other byte order mark is part of its line" {
+  expect read_scan("\u{feff}\u{feff}\u{feff}MHz,dBuV\n30,1") fails BadInput { line: 1, .. }
+  expect read_scan("#Note\n\u{feff}MHz,dBuV\n30,1") fails BadInput { line: 2, .. }
+}
+
 test "a table has to declare its scale" {
   expect read_correction(
     each("", "MHz,dB\n1,0\n2,0", "scale,cubic\nMHz,dB\n1,0\n2,0")
@@ -70,6 +75,18 @@ test "an instrument's settings above the header are comments" {
 test "comments among the rows are skipped" {
   comment = each("#", "#,,", "# ", "# RBW,120", "# 40,90", "#\tNote", "# A 3\" loop")
   expect read_scan("MHz,dBuV\n30,1\n{comment}\n50,1") == [point(30, 1), point(50, 1)]
+}
+
+test "a comment can't hide a row behind a CR" {
+  expect read_scan("#Note\r40,90\nMHz,dBuV\n30,1") fails BadInput {
+    line: 1,
+    problem: "a CR isn't followed by an LF",
+  }
+
+  expect read_scan("MHz,dBuV\n30,1\n# Note\r40,90\n") fails BadInput {
+    line: 3,
+    problem: "a CR isn't followed by an LF",
+  }
 }
 
 // Tries `line` in a good file of each kind, at each place below the header.
