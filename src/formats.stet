@@ -20,7 +20,7 @@ pub fn read_scan(contents: [u8]) -> List<Point> {
 
   var sheet = Sheet.new(contents), readings = List<Point>()
   unit = sheet.read_header("UNIT,dBuV")
-  while sheet.next_row() is some(row) { readings.push(row.point(unit)) }
+  while sheet.next_row(:below_header) is some(row) { readings.push(row.point(unit)) }
   if readings.is_empty() { fail sheet.error("a scan needs at least one reading") }
   readings.sort_by(reading => reading.frequency)
   readings
@@ -30,7 +30,7 @@ pub fn read_correction(contents: [u8]) -> Correction {
   var sheet = Sheet.new(contents), rows = List<Point>()
   scale = sheet.read_scale()
   unit = sheet.read_header("UNIT,dB")
-  while sheet.next_row() is some(row) {
+  while sheet.next_row(:below_header) is some(row) {
     point = row.point(unit)
     if rows.last() is some(last) and point.frequency <= last.frequency {
       fail row.error("the frequency must be above the previous row's")
@@ -50,7 +50,7 @@ pub fn read_limit(contents: [u8]) -> LimitLine {
   var sheet = Sheet.new(contents), segments = List<Segment>(), declared_gaps = List<Band>()
   scale = sheet.read_scale()
   unit = sheet.read_header("from_UNIT,to_UNIT,from_dB,to_dB")
-  while sheet.next_row() is some(row) {
+  while sheet.next_row(:below_header) is some(row) {
     if row.cells is [low, high, "none", "none"] {
       declared_gaps.push(row.gap(low, high, unit))
     } else {
@@ -92,7 +92,8 @@ pub fn read_plan(contents: [u8]) -> List<PlanRow> {
 
   var sheet = Sheet.new(contents), plan = List<PlanRow>(), scans = Set<Text>()
   sheet.read_plan_header()
-  while sheet.next_row() is some(row) {
+  hash_advice = ". For a group, put its name in quotes, as in \"#2\""
+  while sheet.next_row(:below_header, hash_advice) is some(row) {
     sweep = row.sweep()
     if scans.has(sweep.scan) {
       fail row.error("an earlier row names the scan \"{sweep.scan}\"")
@@ -106,30 +107,47 @@ pub fn read_plan(contents: [u8]) -> List<PlanRow> {
   plan
 }
 
-// A file that's being read. `line` is the number of the last line that was read. The lines are kept
-// as bytes, since a comment needn't be UTF-8. The reader refuses any other line that isn't.
-type Sheet {
-  lines: List<[u8]>,
-  reader: csv.LineReader,
-  line: Size = 0,
-  is_past_header: Bool = false,
-  is_plan: Bool = false,
-}
+type Place = above_header | below_header
 
-fn Sheet.new(contents: [u8]) -> Sheet {
-  Sheet {
-    lines: (contents.strip_prefix("\u{feff}") else contents).lines(),
-    reader: csv.line_reader_with(csv.Options { comment: '#' }),
+// Instruments write their settings above the header, as in #RBW,9000. Below it, such a line may be
+// data, like a spreadsheet's #N/A or a group's name, and skipping it could pass a bad scan.
+fn is_comment(line: [u8], place: Place) -> Bool {
+  rest = line.strip_prefix("#") else return false
+  match place {
+    :above_header => true
+    :below_header =>
+      rest.starts_with(" ") or rest.starts_with("\t") or rest.all(byte => byte == ',')
   }
 }
 
+// A file that's being read. `line` is the number of the last line that was read. The lines are kept
+// as bytes, since a comment needn't be UTF-8. The reader refuses any other line that isn't.
+type Sheet { lines: List<[u8]>, reader: csv.LineReader, line: Size = 0 }
+
+// A spreadsheet may start a file with a byte order mark, and a second export may double it. One is
+// dropped here, and the reader drops the other from its first line.
+fn Sheet.new(contents: [u8]) -> Sheet {
+  Sheet { lines: without_byte_order_mark(contents).lines(), reader: csv.line_reader(',') }
+}
+
+fn without_byte_order_mark(text: [u8]) -> [u8] { text.strip_prefix("\u{feff}") else text }
+
 fn Sheet.error(self, problem: Str) -> BadInput { BadInput { line: max(@line, 1), problem } }
 
-fn Sheet.next_row(edit self) -> Row? {
+// Skips comments and blank lines. `hash_advice` ends the message for a row that starts with #.
+fn Sheet.next_row(edit self, place: Place, hash_advice: Str = "") -> Row? {
   while @line < @lines.size {
     text = @lines[@line]
     @line += 1
-    if @is_past_header and text.starts_with("#") and not is_comment(text) { fail @hash_error() }
+    unmarked = if @line == 1 { without_byte_order_mark(text) } else { text }
+    if is_comment(unmarked, place) {
+      @skip_comment(text)
+      continue
+    }
+
+    if text.starts_with("#") {
+      fail @error("a row can't start with #. For a comment, put a space after the #{hash_advice}")
+    }
 
     outcome = @reader.add_line(text)
     if outcome is :invalid(kind) { fail @error("{kind.message()}") }
@@ -145,21 +163,17 @@ fn Sheet.next_row(edit self) -> Row? {
   none
 }
 
-// The rule for comments below a header. Any other line that starts with # may be data, such as a
-// spreadsheet's #N/A or a group's name, and skipping it could pass a bad scan.
-fn is_comment(line: [u8]) -> Bool {
-  rest = line.strip_prefix("#") else return false
-  rest.starts_with(" ") or rest.starts_with("\t") or rest.all(byte => byte == ',')
-}
+fn Sheet.skip_comment(edit self, comment: [u8]) {
+  // An editor may show what follows a CR as a row of its own.
+  if comment.has('\r') { fail @error("{csv.ErrorKind.bare_cr.message()}") }
 
-fn Sheet.hash_error(self) -> BadInput {
-  for_groups = if @is_plan { ". For a group, put its name in quotes, as in \"#2\"" } else { "" }
-  @error("a row can't start with #. For a comment, put a space after the #{for_groups}")
+  // The reader gets a blank line in its place, so that it never takes a later one for the first.
+  _ = @reader.add_line("")
 }
 
 // There's no default, since a guess at the scale is what made the older module wrong.
 fn Sheet.read_scale(edit self) -> Scale {
-  if @next_row() is some(row)
+  if @next_row(:above_header) is some(row)
       and row.cells is ["scale", name]
       and Scale.from_name(name) is some(scale) {
     return scale
@@ -170,9 +184,7 @@ fn Sheet.read_scale(edit self) -> Scale {
 
 // Returns the unit that the header has in place of the pattern's UNIT.
 fn Sheet.read_header(edit self, pattern: Str) -> Unit {
-  if @next_row() is some(row) {
-    @is_past_header = true
-
+  if @next_row(:above_header) is some(row) {
     // The micro sign and the Greek mu look alike, and exports have either.
     header = row.cells.join(",").replace("dB\u{b5}V", "dBuV").replace("dB\u{3bc}V", "dBuV")
     for unit in Unit.all {
@@ -184,12 +196,9 @@ fn Sheet.read_header(edit self, pattern: Str) -> Unit {
 }
 
 fn Sheet.read_plan_header(edit self) {
-  if not (@next_row() is some(row) and row.cells is ["group", "scan", "tables"]) {
+  if not (@next_row(:above_header) is some(row) and row.cells is ["group", "scan", "tables"]) {
     fail @error("expected the header group,scan,tables")
   }
-
-  @is_past_header = true
-  @is_plan = true
 }
 
 type Row { line: Int, cells: List<Text> }
