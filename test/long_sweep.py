@@ -2,9 +2,9 @@
 """Runs the built program on a long made-up sweep, and checks it against the textbook formulas."""
 import bisect
 import math
-import os
 import random
-import subprocess
+
+from plumbing import run, write
 
 # The program rounds each of three interpolated levels to 0.001 dB.
 TOLERANCE = 0.0015001
@@ -24,17 +24,11 @@ limit = [
 scan = [(f, round(rng.gauss(0, 3), 2)) for f in range(30_000_000, 1_000_000_001, STEP)]
 
 
-def write(name, heading, rows):
-    with open(name, "w") as file:
-        print(heading, file=file)
-        file.writelines(",".join(map(str, row)) + "\n" for row in rows)
-
-
-def run(*words):
-    tables = ["--limit", "limit", "--antenna", "antenna", "--cable", "cable"]
-    done = subprocess.run([os.environ["PROGRAM"], *words, *tables], capture_output=True, text=True)
-    rows = [line.split() for line in done.stdout.splitlines() if line.strip()[:1].isdigit()]
-    return done.returncode, [row for row in rows if not row[1].isalpha()]
+def table_of(words):
+    """Gives the exit code, and the cells of each row of the report's table."""
+    code, report = run(f"{words} --limit limit --antenna antenna --cable cable")
+    rows = [line.split() for line in report.splitlines() if line.strip()[:1].isdigit()]
+    return code, [row for row in rows if not row[1].isalpha()]
 
 
 def between(start, end, frequency, axis):
@@ -79,7 +73,7 @@ old = {f: margin(f, reading, float, max) for f, reading in scan}
 new = {f: margin(f, reading, math.log10, min) for f, reading in scan}
 assert min(old.values()) < -1 and min(new.values()) < -1
 
-code, peaks = run("check", "scan", "--spacing", f"{SPACING}Hz", "--peaks", "50")
+code, peaks = table_of(f"check scan --spacing {SPACING}Hz --peaks 50")
 assert code == 1 and len(peaks) == 50
 assert abs(float(peaks[0][3]) - min(new.values())) <= TOLERANCE
 assert all(abs(float(peak[3]) - new[hertz(peak[0])]) <= TOLERANCE for peak in peaks)
@@ -87,16 +81,16 @@ listed = sorted(hertz(peak[0]) for peak in peaks)
 assert all(b - a >= SPACING for a, b in zip(listed, listed[1:]))
 
 # With the spacing at the sweep's step, every reading stands alone, so the worst are listed.
-code, peaks = run("check", "scan", "--spacing", f"{STEP}Hz", "--peaks", "5000")
+code, peaks = table_of(f"check scan --spacing {STEP}Hz --peaks 5000")
 assert code == 1
 for peak, expected in zip(peaks, sorted(new.values())[:5000], strict=True):
     assert abs(float(peak[3]) - expected) <= TOLERANCE, peak
 
-code, near = run("check", "scan", "--spacing", f"{STEP}Hz", "--peaks", "5000", "--within", "0.5dB")
+code, near = table_of(f"check scan --spacing {STEP}Hz --peaks 5000 --within 0.5dB")
 assert code == 1 and 1 < len(near) < len(peaks)
 assert near == [peak for peak in peaks if float(peak[3]) <= 0.5]
 
-code, changes = run("compare", "scan")
+code, changes = table_of("compare scan")
 assert code == 0
 for cell, was, now, *shares in changes:
     assert abs(float(was) - old[hertz(cell)]) <= TOLERANCE, cell

@@ -6,18 +6,13 @@ Frequencies are in kHz and levels in hundredths of a dB. The table adds 0 dB, an
 import os
 import random
 import resource
-import subprocess
+
+from plumbing import run, write
 
 STEP = 40
 
 rng = random.Random(1)
 os.mkdir("unit")
-
-
-def write(name, heading, rows):
-    with open(name, "w") as file:
-        print(heading, file=file)
-        file.writelines(",".join(map(str, row)) + "\n" for row in rows)
 
 
 def write_sweeps(sweeps):
@@ -29,27 +24,21 @@ def write_sweeps(sweeps):
     return f"assess unit --step {STEP}kHz", f"check {scans} --antenna unit/t --cable unit/t"
 
 
-def run(words, max_seconds=120):
-    """Gives the report and the processor's time, which other work on the machine hardly changes."""
-    before = sum(resource.getrusage(resource.RUSAGE_CHILDREN)[:2])
-    done = subprocess.run(
-        [os.environ["PROGRAM"], *words.split(), "--limit", "limit"],
-        capture_output=True,
-        text=True,
-        preexec_fn=lambda: resource.setrlimit(resource.RLIMIT_CPU, (max_seconds, max_seconds)),
-    )
-    assert done.returncode >= 0, f"{words}: stopped by a signal, with a limit of {max_seconds} s"
-    assert done.returncode in (0, 1), done
-    return done.stdout, sum(resource.getrusage(resource.RUSAGE_CHILDREN)[:2]) - before
+def processor_seconds():
+    """Gives the time that all the program's runs have taken so far."""
+    return sum(resource.getrusage(resource.RUSAGE_CHILDREN)[:2])
 
 
 def every_peak(words):
     """Gives the reports of every peak, and of those within 10 dB, of which there are under 100."""
-    few, seconds = run(f"{words} --peaks 100 --within 10dB")
-    max_seconds = 3 + int(8 * seconds)
-    near, _ = run(f"{words} --peaks 1000000 --within 10dB", max_seconds)
+    words += " --limit limit"
+    before = processor_seconds()
+    _, few = run(f"{words} --peaks 100 --within 10dB")
+    max_seconds = 3 + int(8 * (processor_seconds() - before))
+    _, near = run(f"{words} --peaks 1000000 --within 10dB", max_seconds)
     assert near == few, words
-    return run(f"{words} --peaks 1000000", max_seconds)[0], near
+    _, every = run(f"{words} --peaks 1000000", max_seconds)
+    return every, near
 
 
 def frequencies_in(report):

@@ -6,8 +6,9 @@ Frequencies are in kHz and levels in thousandths of a dB. A line is a scale and 
 import math
 import os
 import random
-import subprocess
 from fractions import Fraction
+
+from plumbing import run, write
 
 rng = random.Random(1)
 os.makedirs("unit/cal")
@@ -131,12 +132,6 @@ def expected_report(plan, scans, tables, limit, spacing, step, count, within=mat
     return f"unit: {verdict}\n" + "".join(f"  {line}\n" for line in lines)
 
 
-def write(name, heading, rows):
-    with open(name, "w") as file:
-        print(heading, file=file)
-        file.writelines(",".join(map(str, row)) + "\n" for row in rows)
-
-
 def write_files(scans, tables, limit):
     rows = [(a[0], b[0], a[1] / 1000, b[1] / 1000) for a, b in limit[1]]
     heading = f"scale,{limit[0]}\nfrom_kHz,to_kHz,from_dB,to_dB"
@@ -149,13 +144,12 @@ def write_files(scans, tables, limit):
 
 def assess(plan, spacing, step, count, within=None):
     write("unit/plan.csv", "group,scan,tables", plan)
-    options = f"--limit limit --spacing {spacing}kHz --step {step}kHz --peaks {count}".split()
+    words = f"assess unit --limit limit --spacing {spacing}kHz --step {step}kHz --peaks {count}"
     if within is not None:
-        options += ["--within", f"{within / 1000}dB"]
-    command = [os.environ["PROGRAM"], "assess", "unit", *options]
-    done = subprocess.run(command, capture_output=True, text=True)
-    assert done.returncode == (0 if done.stdout.startswith("unit: PASS\n") else 1), done
-    return done.stdout
+        words += f" --within {within / 1000}dB"
+    code, report = run(words)
+    assert code == (0 if report.startswith("unit: PASS\n") else 1), (code, report)
+    return report
 
 
 def without_order(report):
