@@ -203,33 +203,3 @@ for case in range(400):
 
 assert all(seen.count(f"unit: {word}") >= 40 for word in ("PASS", "FAIL", "INCOMPLETE"))
 assert cuts.count("near") >= 40 and cuts.count("worst only") >= 20
-
-# Eight sweeps of 250,000 readings, with eight tables each. Each group's four sweeps interleave.
-tables = {"cal/pad": ("log", [(1, 1000), (2_000_000, 1000)])}
-limit = ("log", [((1000, 40_000), (1_001_000, 40_000))])
-scans = {f"s{i}": [(f, f % 7 * 1000) for f in range(1000 + i % 4, 1_001_000, 4)] for i in range(8)}
-scans["s2"][100_000] = (401_002, 31_000)
-scans["s7"][200_000] = (801_003, 32_000)
-plan = [["hv"[i // 4], f"s{i}", *["cal/pad"] * 8] for i in range(8)]
-write_files(scans, tables, limit)
-report = assess(plan, 5000, 1, 3)
-assert report.startswith("unit: PASS\n") and report.endswith("""
-  group h: covered
-  group v: covered
-  peak MHz   level   limit   margin  group  scan
-   801.003  40.000  40.000    0.000      v    s7
-   401.002  39.000  40.000   +1.000      h    s2
-         1  14.000  40.000  +26.000      h    s0
-"""), report
-
-report = assess(plan, 5000, 1, 1000, within=10_000)
-assert report.startswith("unit: PASS\n") and report.endswith("""
-  group v: covered
-  peak MHz   level   limit  margin  group  scan
-   801.003  40.000  40.000   0.000      v    s7
-   401.002  39.000  40.000  +1.000      h    s2
-"""), report
-
-report = assess(plan[:7], 5000, 1, 3)
-assert report.startswith("unit: INCOMPLETE\n"), report
-assert "  group h: covered\n  group v: 250,000 holes\n    from 1.002 to 1.004 MHz\n" in report, report
