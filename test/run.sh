@@ -3,12 +3,14 @@
 set -eu
 cp -R "$(dirname "$0")/../examples/." .
 
-# Runs a command with the example tables, saves its output in the file out, and checks its exit code.
+tables="--limit limit.csv --antenna antenna.csv --cable cable.csv"
+
+# Runs a command, saves its output in the file out, and checks its exit code.
 expect_exit() {
   expected_code=$1
   shift
   code=0
-  "$PROGRAM" "$@" --limit limit.csv --antenna antenna.csv --cable cable.csv > out || code=$?
+  "$PROGRAM" "$@" > out || code=$?
   if [ "$code" != "$expected_code" ]; then
     echo "$*: expected exit code $expected_code, but got $code"
     exit 1
@@ -19,15 +21,15 @@ expect_line() {
   grep -qxF -- "$1" out || { echo "expected '$1', but got: $(cat out)"; exit 1; }
 }
 
-expect_exit 0 check scans/kettle.csv --spacing 5MHz
+expect_exit 0 check scans/kettle.csv $tables --spacing 5MHz
 expect_line 'scans/kettle.csv: PASS'
 
-expect_exit 1 check scans/*.csv --spacing 5MHz
+expect_exit 1 check scans/*.csv $tables --spacing 5MHz
 for device in charger drill monitor router; do expect_line "scans/$device.csv: FAIL"; done
 expect_line 'scans/lamp.csv: INCOMPLETE'
 
 # This is the report that README.md shows.
-expect_exit 1 check scans/router.csv --spacing 5MHz
+expect_exit 1 check scans/router.csv $tables --spacing 5MHz
 diff - out <<'END'
 scans/router.csv: FAIL
   8 readings from 30 to 900 MHz
@@ -42,7 +44,7 @@ scans/router.csv: FAIL
 END
 
 # This is the shorter report that README.md shows.
-expect_exit 1 check scans/router.csv --spacing 5MHz --peaks 100 --within 12.5dB
+expect_exit 1 check scans/router.csv $tables --spacing 5MHz --peaks 100 --within 12.5dB
 diff - out <<'END'
 scans/router.csv: FAIL
   8 readings from 30 to 900 MHz
@@ -52,14 +54,14 @@ scans/router.csv: FAIL
        900  24.659  37.000  +12.341
 END
 
-expect_exit 2 check missing.csv --spacing 5MHz
+expect_exit 2 check missing.csv $tables --spacing 5MHz
 
-expect_exit 0 compare scans/kettle.csv scans/drill.csv
-expect_exit 1 compare scans/*.csv
+expect_exit 0 compare scans/kettle.csv scans/drill.csv $tables
+expect_exit 1 compare scans/*.csv $tables
 expect_line 'Past passes that no longer hold: 4 of 5'
 
 # This is the summary that README.md shows.
-expect_exit 1 compare scans/*.csv --summary
+expect_exit 1 compare scans/*.csv $tables --summary
 diff - out <<'END'
 Past passes that no longer hold: 4 of 5
   scans/charger.csv
@@ -73,9 +75,7 @@ Past passes that no longer hold: 4 of 5
 END
 
 # This is the test that README.md shows.
-code=0
-"$PROGRAM" assess speaker --limit limit.csv --spacing 5MHz --step 200MHz --peaks 4 > out || code=$?
-[ "$code" = 1 ] || { echo "assess: expected exit code 1, but got $code"; exit 1; }
+expect_exit 1 assess speaker --limit limit.csv --spacing 5MHz --step 200MHz --peaks 4
 diff - out <<'END'
 speaker: INCOMPLETE
   h_low.csv (horizontal): PASS
