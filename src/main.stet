@@ -370,8 +370,8 @@ fn assess_folder(folder: cli.File, options: AssessOptions) -> Outcome {
       and count == options.peaks
   }
 
-  // The report is written from those assessment and peaks, and the exit code follows their verdict.
-  // `--within` cuts the peaks, and nothing else.
+  // The report is written from that assessment and those peaks, and the exit code follows its
+  // verdict. `--within` cuts the peaks, and nothing else.
   claim before reports.survey_report(_, surveyed, reported, listed) {
     last Survey.assess(survey, _) returned assessment
       and survey == surveyed
